@@ -1,0 +1,14 @@
+# Notes
+
+## Open questions about the spec
+None.
+
+## What must always hold
+1. Two peers who hold the same units have the same bytes, however they came by them. Nothing that
+   was removed or overwritten leaves a trace.
+2. Two peers who hold different units never have the same bytes.
+3. Looking a unit up gives what a plain list of the entries would give. No unit is lost, doubled
+   or brought back by a change to another one.
+4. An insertion is refused only when the key is new and the table is full, and then nothing changes.
+5. Once a table is set up, using it never allocates.
+6. Ten million operations on a hundred thousand units take seconds at most.
