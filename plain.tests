@@ -1,0 +1,57 @@
+// The slow and obvious table that the tests compare the real one with. It's a list of entries, and
+// works its bytes out from nothing each time. It shares no code with the package.
+
+import splitmix
+
+pub data Entry { key: List<u8>, value: List<u8> }
+
+pub data PlainTable { capacity: Int, seed: u64, entry_size: Int, entries: List<Entry> = [] }
+
+pub fn PlainTable.get(self, key: [u8]) -> List<u8>? {
+  entry = try @entries.first_where(entry => entry.key == key)
+  copy entry.value
+}
+
+// Returns false if there's no room.
+pub fn PlainTable.put(edit self, key: [u8], value: [u8]) -> Bool {
+  if @get(key) is none and @entries.size == @capacity { return false }
+  @entries.retain(entry => entry.key != key)
+  @entries.push(Entry { key: copy key, value: copy value })
+  true
+}
+
+// Places the keys from strongest to weakest, each in the first free slot from its home.
+pub fn PlainTable.bytes(self) -> List<u8> {
+  slot_count = @capacity * 4 / 3 + 1
+  var slots = List.filled(slot_count, List<u8>())
+  for entry in reverse @entries.sorted_by(entry => (@tag(entry.key), entry.key[..])) {
+    tag = @tag(entry.key)
+    var slot = (0xffff_ffff - Int(tag)) * slot_count / (1 << 32)
+    while not slots[slot].is_empty() { slot = (slot + 1) % slot_count }
+    slots[slot] = concat([tag.le_bytes(), entry.key, entry.value])
+  }
+
+  slots.flat_map(slot => if slot.is_empty() { List.filled(4 + @entry_size, u8(0)) } else { slot })
+}
+
+pub fn PlainTable.tag(self, key: [u8]) -> u32 {
+  var hash = @salt()
+  for word in key.chunks(8) { hash = splitmix.mix(hash ^ word.load_le64_padded()) }
+  if hash >> 32 == 0 { 1 } else { u32(hash >> 32) }
+}
+
+fn PlainTable.salt(self) -> u64 { splitmix.mix(@seed) ^ splitmix.mix(~u64(@capacity)) }
+
+// Runs the hash backward, to find the key whose hash has these two halves. Random keys would almost
+// never share a tag, or have the first or the last one.
+pub fn PlainTable.key_hashing_to(self, high: u32, low: u32) -> [u8; 8] {
+  var n = (u64(high) << 32) | u64(low)
+  n = (n ^ (n >> 31) ^ (n >> 62)) *% 0x3196_42b2_d24d_8ec3
+  n = (n ^ (n >> 27) ^ (n >> 54)) *% 0x96de_1b17_3f11_9089
+  (n ^ (n >> 30) ^ (n >> 60) ^ @salt()).le_bytes()
+}
+
+test "a key can be made with any tag" (seed: u64, high: u32, low: u32) {
+  plain = PlainTable { capacity: 5, seed, entry_size: 8 }
+  expect plain.tag(plain.key_hashing_to(high, low)) == max(high, 1)
+}
