@@ -15,10 +15,12 @@ pub fn PlainTable.get(self, key: [u8]) -> List<u8>? {
 // Returns false if there's no room.
 pub fn PlainTable.put(edit self, key: [u8], value: [u8]) -> Bool {
   if @get(key) is none and @entries.size == @capacity { return false }
-  @entries.retain(entry => entry.key != key)
+  @remove(key)
   @entries.push(Entry { key: copy key, value: copy value })
   true
 }
+
+pub fn PlainTable.remove(edit self, key: [u8]) { @entries.retain(entry => entry.key != key) }
 
 // Places the keys from strongest to weakest, each in the first free slot from its home.
 pub fn PlainTable.bytes(self) -> List<u8> {

@@ -80,6 +80,16 @@ pub fn Table.put(edit self, key: [u8; key_size], value: [u8; value_size]) fails 
   @size += 1
 }
 
+// Takes an entry out and returns its value, or returns none if the key isn't there.
+pub fn Table.remove(edit self, key: [u8; key_size]) -> [u8; value_size]? {
+  (slot, is_found) = @probe(@tag_of(key), key)
+  if not is_found { return none }
+  value = @value_at(slot)
+  @pull_back(slot)
+  @size -= 1
+  value
+}
+
 // Returns the first slot from the key's home that doesn't hold a stronger key, and whether the key
 // is there. If it isn't, it's nowhere, and that's the slot where it belongs.
 inline fn Table.probe(self, tag: u32, key: [u8; key_size]) -> (Size, Bool) {
@@ -109,6 +119,28 @@ fn Table.push_in(edit self, first: Size, entry: [u8; tag_size + key_size + value
   @slot_at(slot).copy_from(carried)
 }
 
+// Overwrites a slot with the strongest entry that was pushed past it, which is the nearest such
+// entry. Then it does the same for the slot that that entry left, and clears the last one.
+fn Table.pull_back(edit self, first: Size) {
+  require first < @slot_count
+
+  width = tag_size + key_size + value_size
+  var hole = first, slot = @after(first)
+
+  // This can't stop at an entry that's at home. One that wrapped around the end of the table is
+  // weaker than those at the start, so it may have been pushed past that entry too.
+  while @tag_at(slot) != empty_tag {
+    if @distance(@home_of(@tag_at(slot)), slot) >= @distance(hole, slot) {
+      @slots.copy_items(slot * width, hole * width, width)
+      hole = slot
+    }
+
+    slot = @after(slot)
+  }
+
+  @slot_at(hole).fill(0)
+}
+
 // The priority rule. The larger tag wins, so any key beats an empty slot, and keys break a tie.
 inline fn is_stronger(tag: u32, key: [u8], other_tag: u32, other_key: [u8]) -> Bool {
   tag > other_tag or (tag == other_tag and key != other_key and other_key.less(key))
@@ -131,6 +163,11 @@ inline fn Table.home_of(self, tag: u32) -> Size { Int((u64(~tag) * u64(@slot_cou
 
 inline fn Table.after(self, slot: Size) -> Size {
   if slot + 1 < @slot_count { slot + 1 } else { 0 }
+}
+
+// How many steps a probe takes from one slot to another.
+inline fn Table.distance(self, from: Size, to: Size) -> Int {
+  if from <= to { to - from } else { to + @slot_count - from }
 }
 
 inline fn Table.slot_at(self, slot: Size) -> edit [u8] {

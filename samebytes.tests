@@ -1,4 +1,5 @@
-import ./plain { PlainTable }
+import random
+import ./plain { Entry, PlainTable }
 
 fn id(n: u32) -> [u8; 4] { n.le_bytes() }
 
@@ -36,8 +37,17 @@ test "an entry of zeros isn't mistaken for an empty slot" {
   expect units.get(id(0)) == [0] and units.bytes() != empty
 }
 
+test "removing an entry returns its value, makes room and leaves no trace" {
+  var units = Table<4, 1>.new(1)
+  units.put(id(1), [10])
+  expect units.remove(id(2)) is none
+  expect units.remove(id(1)) == [10]
+  expect units.bytes().all(byte => byte == 0) and units.size == 0
+  expect units.put(id(2), [20]) succeeds
+}
+
 // A step's first number picks one of a few keys, so that steps often name the same one.
-type Step = put(u8, u8)
+type Step = put(u8, u8) | remove(u8)
 type SmallCapacity = Int where 0 <= it <= 12
 
 // Takes the steps in a real table and a plain one, and compares everything after each.
@@ -52,6 +62,11 @@ fn compare<key_size, value_size>(take start: PlainTable, keys: [[u8; key_size]],
         } else {
           expect real.put(key, value) fails Full {}
         }
+      }
+      :remove(pick) => {
+        key = keys[Int(pick) % keys.size]
+        expect real.remove(key).map(value => value.list()) == plain.get(key)
+        plain.remove(key)
       }
     }
 
@@ -107,4 +122,62 @@ test "it agrees with a plain list when tags tie and keys wrap around" (
 ) {
   plain = PlainTable { capacity, seed, entry_size: 10 }
   compare<8, 2>(plain, clashing_keys(plain), steps)
+}
+
+// Makes every call from every state that the table can reach with these keys, and expects each set
+// of keys to have one layout, which no other set has. It doesn't ask what the layout should be.
+fn explore_every_history(capacity: Int, keys: [[u8; 8]]) {
+  empty = Table<8, 0>.new(capacity)
+  var layouts = Map.of_pairs([(0, copy empty.bytes())]), waiting = [(0, empty)].list()
+  while waiting.pop() is some((held, before)) {
+    for pick, key in keys {
+      var next = copy before
+      is_held = held & (1 << pick) != 0
+      expect before.has(key) == is_held
+      if is_held {
+        expect next.remove(key) is not none
+      } else if held.count_ones() < capacity {
+        next.put(key, [])
+      } else {
+        expect next.put(key, []) fails Full {}
+        expect next.bytes() == before.bytes()
+        continue
+      }
+
+      now_held = held ^ (1 << pick)
+      if layouts.get(now_held) is some(layout) {
+        expect next.bytes() == layout
+      } else {
+        layouts[now_held] = copy next.bytes()
+        waiting.push((now_held, next))
+      }
+    }
+  }
+
+  expect layouts.size
+    == List.filled_by(1 << keys.size, n => n).count(n => n.count_ones() <= capacity)
+  expect Set.of(layouts.values()).size == layouts.size
+}
+
+test "in a small table, every history that ends with the same keys ends with the same bytes" {
+  plain = PlainTable { capacity: each(0..=10), seed: 0, entry_size: 8 }
+  keys = clashing_keys(plain)
+  explore_every_history(plain.capacity, [0, 1, 2, 3, 4, 6, 9, 10, 12, 13].map(pick => keys[pick]))
+}
+
+test "a large table agrees with a plain one after a long turnover at full load" (seed: u64) {
+  capacity = 500
+  var rng = random.new(seed), real = Table<4, 4>.new(capacity, seed), model = Map<u32, u32>()
+  for tick in 0..5000 {
+    n = u32(rng.below(2 * capacity))
+    if model.size == capacity {
+      expect real.remove(id(n)) == model.swap_remove(n).map(id)
+    } else {
+      real.put(id(n), id(u32(tick)))
+      model[n] = u32(tick)
+    }
+  }
+
+  entries = model.map((n, value) => Entry { key: id(n).list(), value: id(value).list() })
+  expect real.bytes() == PlainTable { capacity, seed, entry_size: 8, entries }.bytes()
 }
