@@ -25,15 +25,17 @@ pub fn PlainTable.remove(edit self, key: [u8]) { @entries.retain(entry => entry.
 // Places the keys from strongest to weakest, each in the first free slot from its home.
 pub fn PlainTable.bytes(self) -> List<u8> {
   slot_count = @capacity * 4 / 3 + 1
-  var slots = List.filled(slot_count, List<u8>())
+  var tags = List.filled(slot_count, u32(0))
+  var entries = List.filled(slot_count, List.filled(@entry_size, u8(0)))
   for entry in reverse @entries.sorted_by(entry => (@tag(entry.key), entry.key[..])) {
     tag = @tag(entry.key)
     var slot = (0xffff_ffff - Int(tag)) * slot_count / (1 << 32)
-    while not slots[slot].is_empty() { slot = (slot + 1) % slot_count }
-    slots[slot] = concat([tag.le_bytes(), entry.key, entry.value])
+    while tags[slot] != 0 { slot = (slot + 1) % slot_count }
+    tags[slot] = tag
+    entries[slot] = entry.key + entry.value
   }
 
-  slots.flat_map(slot => if slot.is_empty() { List.filled(4 + @entry_size, u8(0)) } else { slot })
+  tags.flat_map(tag => tag.le_bytes().list()) + entries.flatten()
 }
 
 pub fn PlainTable.tag(self, key: [u8]) -> u32 {

@@ -9,7 +9,8 @@ pub module
 
 import splitmix
 
-// A slot is a tag, a key and a value, with no padding. An empty slot is all zeros.
+// A slot has a tag and an entry, which is a key and then a value. Both are all zeros if it's empty.
+// All the tags come first, so that a probe reads little memory, and then all the entries.
 const tag_size = 4
 const empty_tag: u32 = 0
 
@@ -25,8 +26,8 @@ pub type Table<key_size, value_size> {
   pub readonly size: Size = 0,
   slot_count: SlotCount,
   salt: u64,
-  slots: List<u8>,
-} where slots.size == slot_count * (tag_size + key_size + value_size)
+  memory: List<u8>,
+} where memory.size == slot_count * (tag_size + key_size + value_size)
 
 // The key is new, and the table already holds as many entries as its capacity.
 pub data Full {}
@@ -46,13 +47,13 @@ pub fn Table.new(capacity: Capacity, seed: u64 = 0) -> Table<key_size, value_siz
     capacity,
     slot_count,
     salt: splitmix.mix(seed) ^ splitmix.mix(~u64(capacity)),
-    slots: List.filled(slot_count * (tag_size + key_size + value_size), u8(0)),
+    memory: List.filled(slot_count * (tag_size + key_size + value_size), u8(0)),
   }
 }
 
 // The table's own memory, and not a copy. Two tables with the same sizes, capacity and seed have
 // the same bytes exactly when they have the same entries.
-pub fn Table.bytes(self) -> [u8] { @slots }
+pub fn Table.bytes(self) -> [u8] { @memory }
 
 pub fn Table.get(self, key: [u8; key_size]) -> [u8; value_size]? {
   (slot, is_found) = @probe(@tag_of(key), key)
@@ -66,17 +67,16 @@ pub fn Table.put(edit self, key: [u8; key_size], value: [u8; value_size]) fails 
   tag = @tag_of(key)
   (slot, is_found) = @probe(tag, key)
   if is_found {
-    @set_value(slot, value)
+    @entry_at(slot)[key_size..].copy_from(value)
     return
   }
 
   if @size >= @capacity { fail Full {} }
 
-  var entry = [u8(0); tag_size + key_size + value_size]
-  entry.store_le32(0, tag)
-  entry[tag_size..tag_size + key_size].copy_from(key)
-  entry[tag_size + key_size..].copy_from(value)
-  @push_in(slot, entry)
+  var entry = [u8(0); key_size + value_size]
+  entry[..key_size].copy_from(key)
+  entry[key_size..].copy_from(value)
+  @push_in(slot, tag, entry)
   @size += 1
 }
 
@@ -94,29 +94,28 @@ pub fn Table.remove(edit self, key: [u8; key_size]) -> [u8; value_size]? {
 // is there. If it isn't, it's nowhere, and that's the slot where it belongs.
 inline fn Table.probe(self, tag: u32, key: [u8; key_size]) -> (Size, Bool) {
   var slot = @home_of(tag)
+  @memory.prefetch(@entry_start(slot))
   while is_stronger(@tag_at(slot), @key_at(slot), tag, key) { slot = @after(slot) }
   (slot, @tag_at(slot) == tag and @key_at(slot) == key)
 }
 
 // Puts an entry in the slot where it belongs. Each entry that loses its slot moves on, and takes
 // the next one that it can win.
-fn Table.push_in(edit self, first: Size, entry: [u8; tag_size + key_size + value_size]) {
+fn Table.push_in(edit self, first: Size, tag: u32, entry: [u8; key_size + value_size]) {
   require first < @slot_count
 
-  var slot = first, carried = entry
+  var slot = first, carried_tag = tag, carried = entry
   while @tag_at(slot) != empty_tag {
-    key = carried[tag_size..tag_size + key_size]
-    if is_stronger(carried.load_le32(0), key, @tag_at(slot), @key_at(slot)) {
-      var loser = [u8(0); tag_size + key_size + value_size]
-      loser.copy_from(@slot_at(slot))
-      @slot_at(slot).copy_from(carried)
-      carried = loser
+    if is_stronger(carried_tag, carried[..key_size], @tag_at(slot), @key_at(slot)) {
+      (loser_tag, loser) = (@tag_at(slot), to_array<key_size + value_size>(@entry_at(slot)))
+      @write(slot, carried_tag, carried)
+      (carried_tag, carried) = (loser_tag, loser)
     }
 
     slot = @after(slot)
   }
 
-  @slot_at(slot).copy_from(carried)
+  @write(slot, carried_tag, carried)
 }
 
 // Overwrites a slot with the strongest entry that was pushed past it, which is the nearest such
@@ -124,21 +123,20 @@ fn Table.push_in(edit self, first: Size, entry: [u8; tag_size + key_size + value
 fn Table.pull_back(edit self, first: Size) {
   require first < @slot_count
 
-  width = tag_size + key_size + value_size
   var hole = first, slot = @after(first)
 
   // This can't stop at an entry that's at home. One that wrapped around the end of the table is
   // weaker than those at the start, so it may have been pushed past that entry too.
   while @tag_at(slot) != empty_tag {
     if @distance(@home_of(@tag_at(slot)), slot) >= @distance(hole, slot) {
-      @slots.copy_items(slot * width, hole * width, width)
+      @write(hole, @tag_at(slot), to_array(@entry_at(slot)))
       hole = slot
     }
 
     slot = @after(slot)
   }
 
-  @slot_at(hole).fill(0)
+  @write(hole, empty_tag, [0; key_size + value_size])
 }
 
 // The priority rule. The larger tag wins, so any key beats an empty slot, and keys break a tie.
@@ -170,23 +168,36 @@ inline fn Table.distance(self, from: Size, to: Size) -> Int {
   if from <= to { to - from } else { to + @slot_count - from }
 }
 
-inline fn Table.slot_at(self, slot: Size) -> edit [u8] {
+inline fn Table.tag_at(self, slot: Size) -> u32 {
   require slot < @slot_count
 
-  start = slot * (tag_size + key_size + value_size)
-  @slots[start..start + tag_size + key_size + value_size]
+  @memory.load_le32(slot * tag_size)
 }
 
-inline fn Table.tag_at(self, slot: Size) -> u32 { @slot_at(slot).load_le32(0) }
+inline fn Table.entry_start(self, slot: Size) -> Int {
+  @slot_count * tag_size + slot * (key_size + value_size)
+}
 
-inline fn Table.key_at(self, slot: Size) -> [u8] { @slot_at(slot)[tag_size..tag_size + key_size] }
+inline fn Table.entry_at(self, slot: Size) -> edit [u8] {
+  require slot < @slot_count
+
+  start = @entry_start(slot)
+  @memory[start..start + key_size + value_size]
+}
+
+inline fn Table.key_at(self, slot: Size) -> [u8] { @entry_at(slot)[..key_size] }
 
 inline fn Table.value_at(self, slot: Size) -> [u8; value_size] {
-  var value = [u8(0); value_size]
-  value.copy_from(@slot_at(slot)[tag_size + key_size..])
-  value
+  to_array(@entry_at(slot)[key_size..])
 }
 
-inline fn Table.set_value(edit self, slot: Size, value: [u8; value_size]) {
-  @slot_at(slot)[tag_size + key_size..].copy_from(value)
+inline fn Table.write(edit self, slot: Size, tag: u32, entry: [u8; key_size + value_size]) {
+  @memory.store_le32(slot * tag_size, tag)
+  @entry_at(slot).copy_from(entry)
+}
+
+inline fn to_array<size>(bytes: [u8]) -> [u8; size] {
+  var array = [u8(0); size]
+  array.copy_from(bytes)
+  array
 }
