@@ -8,6 +8,7 @@
 pub module
 
 import splitmix
+import xxh
 
 // A slot has a tag and an entry, which is a key and then a value. Both are all zeros if it's empty.
 // All the tags come first, so that a probe reads little memory, and then all the entries.
@@ -55,6 +56,9 @@ pub fn Table.new(capacity: Capacity, seed: u64 = 0) -> Table<key_size, value_siz
 // the same bytes exactly when they have the same entries.
 pub fn Table.bytes(self) -> [u8] { @memory }
 
+// The XXH64 hash of the bytes, for peers to exchange in their place.
+pub fn Table.checksum(self) -> u64 { xxh.xxh64(@memory) }
+
 pub fn Table.get(self, key: [u8; key_size]) -> [u8; value_size]? {
   (slot, is_found) = @probe(@tag_of(key), key)
   if is_found { @value_at(slot) } else { none }
@@ -88,6 +92,27 @@ pub fn Table.remove(edit self, key: [u8; key_size]) -> [u8; value_size]? {
   @pull_back(slot)
   @size -= 1
   value
+}
+
+// Calls visit with each key and its value, and stops if that fails. The order depends only on the
+// keys, so it's the same for all peers that hold them.
+pub fn Table.each<key_size, value_size, E>(
+  self,
+  visit: fn([u8; key_size], [u8; value_size]) fails E,
+) fails E {
+  for slot in 0..@slot_count {
+    if @tag_at(slot) != empty_tag { visit(to_array(@key_at(slot)), @value_at(slot)) }
+  }
+}
+
+// Lets change edit each value, in the order that `each` visits them.
+pub fn Table.edit_each(edit self, change: fn([u8; key_size], edit [u8; value_size])) {
+  for slot in 0..@slot_count {
+    if @tag_at(slot) == empty_tag { continue }
+    var value = @value_at(slot)
+    change(to_array(@key_at(slot)), edit value)
+    @entry_at(slot)[key_size..].copy_from(value)
+  }
 }
 
 // Returns the first slot from the key's home that doesn't hold a stronger key, and whether the key

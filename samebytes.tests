@@ -46,8 +46,42 @@ test "removing an entry returns its value, makes room and leaves no trace" {
   expect units.put(id(2), [20]) succeeds
 }
 
+fn table_of(ids: [u32]) -> Table<4, 1> {
+  var units = Table<4, 1>.new(5)
+  for n in ids { units.put(id(n), [u8(n)]) }
+  units
+}
+
+fn keys_of(units: Table<4, 1>) -> List<[u8; 4]> {
+  var keys = List<[u8; 4]>()
+  units.each((key, _) => keys.push(key))
+  keys
+}
+
+test "peers with the same units have the same checksum, and visit them in the same order" {
+  ours = table_of([1, 2, 3, 4])
+  var theirs = table_of([4, 9, 3, 2, 1])
+  expect theirs.checksum() != ours.checksum()
+  _ = theirs.remove(id(9))
+  expect theirs.checksum() == ours.checksum() and keys_of(theirs) == keys_of(ours)
+  theirs.put(id(3), [0])
+  expect theirs.checksum() != ours.checksum()
+}
+
+data Stopped {}
+
+test "each stops at its closure's first failure" {
+  var visits = 0
+  expect table_of([1, 2, 3]).each((_, _) => {
+    visits += 1
+    fail Stopped {}
+  }) fails Stopped {}
+
+  expect visits == 1
+}
+
 // A step's first number picks one of a few keys, so that steps often name the same one.
-type Step = put(u8, u8) | remove(u8)
+type Step = put(u8, u8) | remove(u8) | add_to_each(u8)
 type SmallCapacity = Int where 0 <= it <= 12
 
 // Takes the steps in a real table and a plain one, and compares everything after each.
@@ -68,6 +102,10 @@ fn compare<key_size, value_size>(take start: PlainTable, keys: [[u8; key_size]],
         expect real.remove(key).map(value => value.list()) == plain.get(key)
         plain.remove(key)
       }
+      :add_to_each(amount) => {
+        real.edit_each((key, edit value) => add_to(edit value, amount, key))
+        for edit entry in plain.entries { add_to(edit entry.value, amount, entry.key) }
+      }
     }
 
     expect real.bytes() == plain.bytes() and real.size == plain.entries.size
@@ -75,7 +113,16 @@ fn compare<key_size, value_size>(take start: PlainTable, keys: [[u8; key_size]],
       expect real.get(key).map(value => value.list()) == plain.get(key)
       expect real.has(key) == (plain.get(key) is not none)
     }
+
+    var visited = List<Entry>()
+    real.each((key, value) => visited.push(Entry { key: key.list(), value: value.list() }))
+    expect visited.sorted_by(entry => entry.key[..])
+      == plain.entries.sorted_by(entry => entry.key[..])
   }
+}
+
+fn add_to(edit value: [u8], amount: u8, key: [u8]) {
+  for edit byte in value { byte = byte +% amount +% (key.first() else 0) }
 }
 
 fn counting_from<size>(first: u8) -> [u8; size] {
