@@ -29,6 +29,7 @@ pub type Table<key_size, value_size> {
   salt: u64,
   memory: List<u8>,
 } where memory.size == slot_count * (tag_size + key_size + value_size)
+  claim @size <= @capacity
 
 // The key is new, and the table already holds as many entries as its capacity.
 pub data Full {}
@@ -39,6 +40,8 @@ Full is Shown {
 
 // Makes an empty table. The seed chooses the hash function, so all peers need the same one.
 pub fn Table.new(capacity: Capacity, seed: u64 = 0) -> Table<key_size, value_size> {
+  claim result.capacity == capacity and result.size == 0
+
   // A full table is under three quarters loaded. There's always an empty slot to end a probe.
   slot_count = capacity + capacity / 3 + 1
 
@@ -54,20 +57,44 @@ pub fn Table.new(capacity: Capacity, seed: u64 = 0) -> Table<key_size, value_siz
 
 // The table's own memory, and not a copy. Two tables with the same sizes, capacity and seed have
 // the same bytes exactly when they have the same entries.
-pub fn Table.bytes(self) -> [u8] { @memory }
+pub fn Table.bytes(self) -> [u8] {
+  claim never allocates
+
+  @memory
+}
 
 // The XXH64 hash of the bytes, for peers to exchange in their place.
-pub fn Table.checksum(self) -> u64 { xxh.xxh64(@memory) }
+pub fn Table.checksum(self) -> u64 {
+  claim never allocates
+
+  xxh.xxh64(@memory)
+}
 
 pub fn Table.get(self, key: [u8; key_size]) -> [u8; value_size]? {
+  claim never allocates
+  tested claim if @is_canonical() { result == @listed(key) }
+
   (slot, is_found) = @probe(@tag_of(key), key)
   if is_found { @value_at(slot) } else { none }
 }
 
-pub fn Table.has(self, key: [u8; key_size]) -> Bool { @probe(@tag_of(key), key).1 }
+pub fn Table.has(self, key: [u8; key_size]) -> Bool {
+  claim never allocates
+
+  @probe(@tag_of(key), key).1
+}
 
 // Adds an entry, or replaces the value of a key that's already there, which needs no room.
 pub fn Table.put(edit self, key: [u8; key_size], value: [u8; value_size]) fails Full {
+  claim never allocates
+  claim fails == (not (old self).has(key) and old @size == @capacity)
+  claim if fails { identical(self, old self) }
+  claim @capacity == old @capacity
+  claim @size == old @size + Int(succeeds and not (old self).has(key))
+  tested claim if (old self).is_canonical() {
+    @is_canonical() and @others(key) == (old self).others(key) and (fails or @listed(key) == value)
+  }
+
   tag = @tag_of(key)
   (slot, is_found) = @probe(tag, key)
   if is_found {
@@ -86,6 +113,13 @@ pub fn Table.put(edit self, key: [u8; key_size], value: [u8; value_size]) fails 
 
 // Takes an entry out and returns its value, or returns none if the key isn't there.
 pub fn Table.remove(edit self, key: [u8; key_size]) -> [u8; value_size]? {
+  claim never allocates
+  claim if result is none { identical(self, old self) } else { @size == old @size - 1 }
+  claim @capacity == old @capacity
+  tested claim if (old self).is_canonical() {
+    @is_canonical() and @others(key) == (old self).others(key) and @listed(key) is none
+  }
+
   (slot, is_found) = @probe(@tag_of(key), key)
   if not is_found { return none }
   value = @value_at(slot)
@@ -225,4 +259,40 @@ inline fn to_array<size>(bytes: [u8]) -> [u8; size] {
   var array = [u8(0); size]
   array.copy_from(bytes)
   array
+}
+
+// The claims above are written in terms of these definitions, which are never built.
+
+spec fn Table.full_slots(self) -> [Int] {
+  range_list(0, @slot_count).filter(slot => @tag_at(slot) != empty_tag)
+}
+
+// The value that a search of every slot finds.
+spec fn Table.listed(self, key: [u8; key_size]) -> [u8; value_size]? {
+  @value_at(try @full_slots().first_where(slot => @key_at(slot) == key))
+}
+
+// The entries that have any other key.
+spec fn Table.others(self, key: [u8; key_size]) -> Set<[u8; key_size + value_size]> {
+  slots = @full_slots().filter(slot => @key_at(slot) != key)
+  Set.of(slots.map(slot => to_array<key_size + value_size>(@entry_at(slot))))
+}
+
+// Whether the table has the one layout that its entries allow, and room to end a probe.
+spec fn Table.is_canonical(self) -> Bool {
+  @size == @full_slots().size and @capacity < @slot_count and every slot in 0..@slot_count {
+    if @tag_at(slot) == empty_tag {
+      @entry_at(slot).all(byte => byte == 0)
+    } else {
+      @tag_at(slot) == @tag_of(to_array<key_size>(@key_at(slot))) and @only_lost_to_stronger(slot)
+    }
+  }
+}
+
+spec fn Table.only_lost_to_stronger(self, slot: Size) -> Bool {
+  home = @home_of(@tag_at(slot))
+  every step in 0..@distance(home, slot) {
+    passed = (home + step) % @slot_count
+    is_stronger(@tag_at(passed), @key_at(passed), @tag_at(slot), @key_at(slot))
+  }
 }
