@@ -1,0 +1,164 @@
+// The table's memory, and how entries are placed in it.
+//
+// It uses linear probing with a strict priority among keys, and keeps one rule: every slot from a
+// key's home up to its own holds a stronger key. Only one layout obeys that rule, which is the one
+// that you get by placing the keys from strongest to weakest, each in the first free slot.
+//
+// The caller has to keep at least one slot empty, since that's what ends each loop here.
+
+// A slot has a tag and an entry, which is a key and then a value. Both are all zeros if it's empty.
+// All the tags come first, so that a probe reads little memory, and then all the entries.
+const tag_size = 4
+pub const empty_tag: u32 = 0
+
+pub type SlotCount = Int where 1 <= it <= 1 << 32
+
+pub type Slots<key_size, value_size> {
+  pub readonly count: SlotCount,
+  pub readonly memory: List<u8>,
+} where memory.size == count * (tag_size + key_size + value_size)
+
+pub fn Slots.new(count: SlotCount) -> Slots<key_size, value_size> {
+  Slots { count, memory: List.filled(count * (tag_size + key_size + value_size), u8(0)) }
+}
+
+// Returns the first slot from the key's home that doesn't hold a stronger key, and whether the key
+// is there. If it isn't, it's nowhere, and that's the slot where it belongs.
+pub inline fn Slots.probe(self, tag: u32, key: [u8; key_size]) -> (Size, Bool) {
+  var slot = @home_of(tag)
+  @memory.prefetch(@entry_start(slot))
+  while is_stronger(@tag_at(slot), @key_at(slot), tag, key) { slot = @after(slot) }
+  (slot, @tag_at(slot) == tag and @key_at(slot) == key)
+}
+
+// Puts an entry in the slot where it belongs. Each entry that loses its slot moves on, and takes
+// the next one that it can win.
+pub fn Slots.push_in(edit self, first: Size, tag: u32, entry: [u8; key_size + value_size]) {
+  require first < @count
+
+  var slot = first, carried_tag = tag, carried = entry
+  while @tag_at(slot) != empty_tag {
+    if is_stronger(carried_tag, carried[..key_size], @tag_at(slot), @key_at(slot)) {
+      (loser_tag, loser) = (@tag_at(slot), to_array<key_size + value_size>(@entry_at(slot)))
+      @write(slot, carried_tag, carried)
+      (carried_tag, carried) = (loser_tag, loser)
+    }
+
+    slot = @after(slot)
+  }
+
+  @write(slot, carried_tag, carried)
+}
+
+// Overwrites a slot with the strongest entry that was pushed past it, which is the nearest such
+// entry. Then it does the same for the slot that that entry left, and clears the last one.
+pub fn Slots.pull_back(edit self, first: Size) {
+  require first < @count
+
+  var hole = first, slot = @after(first)
+
+  // This can't stop at an entry that's at home. One that wrapped around the end of the table is
+  // weaker than those at the start, so it may have been pushed past that entry too.
+  while @tag_at(slot) != empty_tag {
+    if @distance(@home_of(@tag_at(slot)), slot) >= @distance(hole, slot) {
+      @write(hole, @tag_at(slot), to_array(@entry_at(slot)))
+      hole = slot
+    }
+
+    slot = @after(slot)
+  }
+
+  @write(hole, empty_tag, [0; key_size + value_size])
+}
+
+// The priority rule. The larger tag wins, so any key beats an empty slot, and keys break a tie.
+inline fn is_stronger(tag: u32, key: [u8], other_tag: u32, other_key: [u8]) -> Bool {
+  tag > other_tag or (tag == other_tag and key != other_key and other_key.less(key))
+}
+
+// Stronger keys have earlier homes. That keeps each run of full slots in order of home, as Robin
+// Hood hashing does, so no key is pushed far, and a miss costs about as much as a hit.
+inline fn Slots.home_of(self, tag: u32) -> Size { Int((u64(~tag) * u64(@count)) >> 32) }
+
+inline fn Slots.after(self, slot: Size) -> Size {
+  if slot + 1 < @count { slot + 1 } else { 0 }
+}
+
+// How many steps a probe takes from one slot to another.
+inline fn Slots.distance(self, from: Size, to: Size) -> Int {
+  if from <= to { to - from } else { to + @count - from }
+}
+
+pub inline fn Slots.tag_at(self, slot: Size) -> u32 {
+  require slot < @count
+
+  @memory.load_le32(slot * tag_size)
+}
+
+inline fn Slots.entry_start(self, slot: Size) -> Int {
+  @count * tag_size + slot * (key_size + value_size)
+}
+
+inline fn Slots.entry_at(self, slot: Size) -> edit [u8] {
+  require slot < @count
+
+  start = @entry_start(slot)
+  @memory[start..start + key_size + value_size]
+}
+
+pub inline fn Slots.key_at(self, slot: Size) -> [u8] { @entry_at(slot)[..key_size] }
+
+pub inline fn Slots.value_at(self, slot: Size) -> [u8; value_size] {
+  to_array(@entry_at(slot)[key_size..])
+}
+
+pub inline fn Slots.set_value(edit self, slot: Size, value: [u8; value_size]) {
+  @entry_at(slot)[key_size..].copy_from(value)
+}
+
+inline fn Slots.write(edit self, slot: Size, tag: u32, entry: [u8; key_size + value_size]) {
+  @memory.store_le32(slot * tag_size, tag)
+  @entry_at(slot).copy_from(entry)
+}
+
+pub inline fn to_array<size>(bytes: [u8]) -> [u8; size] {
+  var array = [u8(0); size]
+  array.copy_from(bytes)
+  array
+}
+
+// The table's claims are written in terms of these definitions, which are never built.
+
+pub spec fn Slots.full(self) -> [Int] {
+  range_list(0, @count).filter(slot => @tag_at(slot) != empty_tag)
+}
+
+// The value that a search of every slot finds.
+pub spec fn Slots.listed(self, key: [u8; key_size]) -> [u8; value_size]? {
+  @value_at(try @full().first_where(slot => @key_at(slot) == key))
+}
+
+// The entries that have any other key.
+pub spec fn Slots.others(self, key: [u8; key_size]) -> Set<[u8; key_size + value_size]> {
+  slots = @full().filter(slot => @key_at(slot) != key)
+  Set.of(slots.map(slot => to_array<key_size + value_size>(@entry_at(slot))))
+}
+
+// Whether this is the one layout that the entries allow.
+pub spec fn Slots.is_canonical(self) -> Bool {
+  every slot in 0..@count {
+    if @tag_at(slot) == empty_tag {
+      @entry_at(slot).all(byte => byte == 0)
+    } else {
+      @only_lost_to_stronger(slot)
+    }
+  }
+}
+
+spec fn Slots.only_lost_to_stronger(self, slot: Size) -> Bool {
+  home = @home_of(@tag_at(slot))
+  every step in 0..@distance(home, slot) {
+    passed = (home + step) % @count
+    is_stronger(@tag_at(passed), @key_at(passed), @tag_at(slot), @key_at(slot))
+  }
+}
