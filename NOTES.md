@@ -12,3 +12,9 @@ None.
 4. An insertion is refused only when the key is new and the table is full, and then nothing changes.
 5. Once a table is set up, using it never allocates.
 6. Ten million operations on a hundred thousand units take seconds at most.
+
+## Other rules
+- A checksum, `each` and `edit_each` read every slot, so their time goes by the capacity and not by
+  the size.
+- A key or a value may have no bytes. A table with empty values is a set.
+- A capacity below 0 or above 2^31 is the caller's mistake, and panics. A capacity of 0 is allowed.

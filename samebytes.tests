@@ -1,3 +1,4 @@
+import codec
 import random
 import ./plain { Entry, PlainTable }
 
@@ -78,6 +79,51 @@ test "each stops at its closure's first failure" {
   }) fails Stopped {}
 
   expect visits == 1
+}
+
+// Peers may run different versions of the package, so the format mustn't drift. These bytes were
+// worked out in another language, from the format's description.
+test "the format is the one that README.md gives" {
+  var units = Table<9, 1>.new(3, seed: 7)
+  units.put(to_array<9>("archer   "), [30])
+  units.put(to_array<9>("knight   "), [90])
+  units.put(to_array<9>("catapults"), [60])
+  expect units.bytes()[..20].chunks(4).map(tag => codec.hex(tag))
+    == ["0cbcc8d1", "00000000", "00000000", "6378dc61", "3b310b61"]
+
+  expect units.bytes()[20..]
+    == concat(["knight   ", [u8(90)], [u8(0); 20], "archer   ", [u8(30)], "catapults", [u8(60)]])
+}
+
+// In a full table with a random hash, keys are 1.5 slots from home on average, and the farthest is
+// about 10. Crowding makes those hundreds. The few keys that wrap around go further whatever the
+// hash, since they lose to the whole first run, so they only count toward the average.
+fn expect_short_probes(units: Table<4, 0>) {
+  var total = 0
+  for slot in 0..units.slots.count {
+    tag = units.slots.tag_at(slot)
+    if tag == empty_tag { continue }
+    home = Int(~tag) * units.slots.count / (1 << 32)
+    expect slot - home <= 50
+    total += (slot - home).floor_mod(units.slots.count)
+  }
+
+  expect total <= 3 * units.size
+}
+
+test "ids in a pattern are spread over the table" {
+  stride = each(1, 256, 1 << 16, 1 << 22)
+  var units = Table<4, 0>.new(1000)
+  for n in 0..1000 { units.put(id(u32(n * stride)), []) }
+  expect_short_probes(units)
+}
+
+test "the first entries of a large table are spread over a smaller one" {
+  var large = Table<4, 0>.new(2000), small = Table<4, 0>.new(500)
+  for n in 0..2000 { large.put(id(u32(n)), []) }
+  large.each((key, value) => if small.size < small.capacity { small.put(key, value) })
+  expect small.size == 500
+  expect_short_probes(small)
 }
 
 // A step's first number picks one of a few keys, so that steps often name the same one.

@@ -76,8 +76,9 @@ inline fn is_stronger(tag: u32, key: [u8], other_tag: u32, other_key: [u8]) -> B
   tag > other_tag or (tag == other_tag and key != other_key and other_key.less(key))
 }
 
-// Stronger keys have earlier homes. That keeps each run of full slots in order of home, as Robin
-// Hood hashing does, so no key is pushed far, and a miss costs about as much as a hit.
+// Stronger keys have earlier homes. Apart from the few keys that wrap around, that keeps each run
+// of full slots in order of home, as Robin Hood hashing does, so a miss costs about what a hit
+// does.
 inline fn Slots.home_of(self, tag: u32) -> Size { Int((u64(~tag) * u64(@count)) >> 32) }
 
 inline fn Slots.after(self, slot: Size) -> Size {
