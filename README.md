@@ -59,8 +59,8 @@ It's the same on every machine, and all numbers are little-endian. `mix` is Spli
 
 ## Speed
 Ten million random operations on a hundred thousand units, with 8-byte keys and 16-byte values, took
-0.6 s at half load and 0.7 s in a full table, on one core of a Xeon server. That includes checking
-each answer. To time it, run `stet build test/ten_million.stet -o tmp/bench && tmp/bench`.
+0.6 to 0.8 s on one core of a Xeon server, even in a full table. That includes checking each answer.
+To time it, run `stet build test/ten_million.stet -o tmp/bench && tmp/bench`.
 
 ## What's proved, and what's tested
 These are proved, for tables of `<4, 0>`, `<8, 16>` and `<19, 5>`:
