@@ -124,21 +124,12 @@ pub fn Table.each<key_size, value_size, E>(
   self,
   visit: fn([u8; key_size], [u8; value_size]) fails E,
 ) fails E {
-  for slot in 0..@slots.count {
-    if @slots.tag_at(slot) != empty_tag {
-      visit(to_array(@slots.key_at(slot)), @slots.value_at(slot))
-    }
-  }
+  @slots.each(visit)
 }
 
 // Lets change edit each value, in the order that `each` visits them.
 pub fn Table.edit_each(edit self, change: fn([u8; key_size], edit [u8; value_size])) {
-  for slot in 0..@slots.count {
-    if @slots.tag_at(slot) == empty_tag { continue }
-    var value = @slots.value_at(slot)
-    change(to_array(@slots.key_at(slot)), edit value)
-    @slots.set_value(slot, value)
-  }
+  @slots.edit_each(change)
 }
 
 // The top half of the key's hash. It's stored so that moving an entry never hashes it again.

@@ -69,6 +69,26 @@ test "peers with the same units have the same checksum, and visit them in the sa
   expect theirs.checksum() != ours.checksum()
 }
 
+// The slots are scanned 64 at a time. These capacities give 63, 65, 127, 129 and 401 slots.
+test "each and edit_each visit every entry once, in the order of the slots" (seed: u64) {
+  capacity = each(47, 48, 95, 96, 300)
+  var units = Table<4, 4>.new(capacity, seed)
+  for n in 0..capacity { units.put(id(u32(n)), id(0)) }
+  full = List
+    .filled_by(units.slots.count, slot => slot)
+    .filter(slot => units.slots.tag_at(slot) != empty_tag)
+
+  var edited = List<[u8; 4]>(), visited = List<([u8; 4], [u8; 4])>()
+  units.edit_each((key, edit value) => {
+    edited.push(key)
+    value = key
+  })
+
+  units.each((key, value) => visited.push((key, value)))
+  expect edited == full.map(slot => to_array<4>(units.slots.key_at(slot)))
+  expect visited == edited.map(key => (key, key))
+}
+
 data Stopped {}
 
 test "each stops at its closure's first failure" {

@@ -6,10 +6,15 @@
 //
 // The caller has to keep at least one slot empty, since that's what ends each loop here.
 
+import masks
+
 // A slot has a tag and an entry, which is a key and then a value. Both are all zeros if it's empty.
 // All the tags come first, so that a probe reads little memory, and then all the entries.
 const tag_size = 4
 pub const empty_tag: u32 = 0
+
+// How many bytes ahead of itself a pass over all the entries asks for memory.
+const lookahead = 4096
 
 pub type SlotCount = Int where 1 <= it <= 1 << 32
 
@@ -69,6 +74,51 @@ pub fn Slots.pull_back(edit self, first: Size) {
   }
 
   @write(hole, empty_tag, [0; key_size + value_size])
+}
+
+// Calls visit for each full slot, in order. Whether a slot is full can't be predicted, so this
+// tests 64 of them at once and doesn't branch on each.
+pub fn Slots.each<key_size, value_size, E>(
+  self,
+  visit: fn([u8; key_size], [u8; value_size]) fails E,
+) fails E {
+  for first in 0..@count by 64 {
+    var full = @full_slots_from(first)
+    while full != 0 {
+      slot = first + masks.first_set_bit(full)
+      @memory.prefetch(@entry_start(slot) + lookahead)
+      visit(to_array(@key_at(slot)), @value_at(slot))
+      full = masks.clear_first_set_bit(full)
+    }
+  }
+}
+
+pub fn Slots.edit_each(edit self, change: fn([u8; key_size], edit [u8; value_size])) {
+  for first in 0..@count by 64 {
+    var full = @full_slots_from(first)
+    while full != 0 {
+      slot = first + masks.first_set_bit(full)
+      @memory.prefetch(@entry_start(slot) + lookahead)
+      var value = @value_at(slot)
+      change(to_array(@key_at(slot)), edit value)
+      @set_value(slot, value)
+      full = masks.clear_first_set_bit(full)
+    }
+  }
+}
+
+// A bit for each of the next 64 slots, which is set if it's full.
+simd fn Slots.full_slots_from(self, first: Size) -> u64 {
+  require first < @count
+
+  if first + 64 <= @count {
+    tags = @memory[first * tag_size..][..64 * tag_size]
+    return masks.bitmask_x64(k => tags.load_le32(k * tag_size) != empty_tag)
+  }
+
+  var full: u64 = 0
+  for k in 0..@count - first { full |= u64(@tag_at(first + k) != empty_tag) << k }
+  full
 }
 
 // The priority rule. The larger tag wins, so any key beats an empty slot, and keys break a tie.
