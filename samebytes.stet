@@ -62,7 +62,7 @@ pub fn Table.checksum(self) -> u64 {
   xxh.xxh64(@slots.memory)
 }
 
-pub fn Table.get(self, key: [u8; key_size]) -> [u8; value_size]? {
+pub inline fn Table.get(self, key: [u8; key_size]) -> [u8; value_size]? {
   claim never allocates
   tested claim result == @slots.listed(key)
 
@@ -70,14 +70,14 @@ pub fn Table.get(self, key: [u8; key_size]) -> [u8; value_size]? {
   if is_found { @slots.value_at(slot) } else { none }
 }
 
-pub fn Table.has(self, key: [u8; key_size]) -> Bool {
+pub inline fn Table.has(self, key: [u8; key_size]) -> Bool {
   claim never allocates
 
   @slots.probe(tag_of(@salt, key), key).1
 }
 
 // Adds an entry, or replaces the value of a key that's already there, which needs no room.
-pub fn Table.put(edit self, key: [u8; key_size], value: [u8; value_size]) fails Full {
+pub inline fn Table.put(edit self, key: [u8; key_size], value: [u8; value_size]) fails Full {
   claim never allocates
   claim fails == (not (old self).has(key) and old @size == @capacity)
   claim if fails { identical(self, old self) }
@@ -103,7 +103,7 @@ pub fn Table.put(edit self, key: [u8; key_size], value: [u8; value_size]) fails 
 }
 
 // Takes an entry out and returns its value, or returns none if the key isn't there.
-pub fn Table.remove(edit self, key: [u8; key_size]) -> [u8; value_size]? {
+pub inline fn Table.remove(edit self, key: [u8; key_size]) -> [u8; value_size]? {
   claim never allocates
   claim if result is none { identical(self, old self) } else { @size == old @size - 1 }
   claim @capacity == old @capacity

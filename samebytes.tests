@@ -237,6 +237,24 @@ test "it agrees with a plain list when tags tie and keys wrap around" (
   compare<8, 2>(plain, clashing_keys(plain), steps)
 }
 
+// A probe compares four tags at once. These keys have eight tags between them, in close pairs, so
+// their ties and runs are often longer than that, anywhere in the table.
+test "it agrees with a plain list when keys crowd together" (seed: u64) {
+  var rng = random.new(seed)
+  plain = PlainTable { capacity: 12 + rng.below(20), seed, entry_size: 10 }
+  highs = List.filled_by(4, _ => u32(rng.below(0xffff_ffff)))
+  keys = List.filled_by(24, n => {
+    plain.key_hashing_to(highs[rng.below(4)] + u32(rng.below(2)), u32(n))
+  })
+
+  steps = List.filled_by(60, n => {
+    pick = u8(rng.below(keys.size))
+    if rng.below(3) == 0 { Step.remove(pick) } else { Step.put(pick, u8(n)) }
+  })
+
+  compare<8, 2>(plain, keys, steps)
+}
+
 // Makes every call from every state that the table can reach with these keys, and expects each set
 // of keys to have one layout, which no other set has. It doesn't ask what the layout should be.
 fn explore_every_history(capacity: Int, keys: [[u8; 8]]) {

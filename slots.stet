@@ -6,6 +6,7 @@
 //
 // The caller has to keep at least one slot empty, since that's what ends each loop here.
 
+import hint
 import masks
 
 // A slot has a tag and an entry, which is a key and then a value. Both are all zeros if it's empty.
@@ -15,6 +16,10 @@ pub const empty_tag: u32 = 0
 
 // How many bytes ahead of itself a pass over all the entries asks for memory.
 const lookahead = 4096
+const cache_line = 64
+
+// How many tags a probe compares at once.
+const window = 4
 
 pub type SlotCount = Int where 1 <= it <= 1 << 32
 
@@ -30,10 +35,46 @@ pub fn Slots.new(count: SlotCount) -> Slots<key_size, value_size> {
 // Returns the first slot from the key's home that doesn't hold a stronger key, and whether the key
 // is there. If it isn't, it's nowhere, and that's the slot where it belongs.
 pub inline fn Slots.probe(self, tag: u32, key: [u8; key_size]) -> (Size, Bool) {
+  // Most keys are at home or in the next slot, so both entries load while the tags do.
+  home = @home_of(tag)
+  @memory.prefetch(@entry_start(home))
+  @memory.prefetch(@entry_start(home) + min(2 * (key_size + value_size) - 1, cache_line))
+
+  // The tags in one window nearly always decide, with no branch on how far the key was pushed.
+  if home + window <= @count {
+    same = @window_mask(home, other => other == tag)
+    if same != 0 {
+      slot = home + same.trailing_zeros()
+      if @key_at(slot) == key { return (slot, true) }
+    } else if @tag_at(home + window - 1) < tag {
+      // The stronger keys all come first, since none of them could have passed a weaker one.
+      return (home + window - @window_mask(home, other => other <= tag).count_ones(), false)
+    }
+  }
+
+  hint.cold_path()
+  @probe_each_slot(tag, key)
+}
+
+fn Slots.probe_each_slot(self, tag: u32, key: [u8; key_size]) -> (Size, Bool) {
+  hint.no_inline()
+
   var slot = @home_of(tag)
-  @memory.prefetch(@entry_start(slot))
   while is_stronger(@tag_at(slot), @key_at(slot), tag, key) { slot = @after(slot) }
   (slot, @tag_at(slot) == tag and @key_at(slot) == key)
+}
+
+// A bit for each slot of the window that starts here, which is set if its tag passes the test.
+inline fn Slots.window_mask(self, first: Size, test: fn(u32) -> Bool) -> u32 {
+  require first + window <= @count
+
+  tags = @memory[first * tag_size..][..window * tag_size]
+  var mask: u32 = 0
+  for k in 0..window {
+    mask |= if test(tags.load_le32(k * tag_size)) { u32(1) << k } else { 0 }
+  }
+
+  mask
 }
 
 // Puts an entry in the slot where it belongs. Each entry that loses its slot moves on, and takes
