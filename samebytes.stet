@@ -20,6 +20,7 @@ pub type Table<key_size, value_size> {
   slots: Slots<key_size, value_size>,
 } where size <= capacity < slots.count
   tested claim @size == @slots.full().size and @slots.is_canonical()
+  tested claim @slots.knows_first_gap()
   tested claim every slot in @slots.full() {
     @slots.tag_at(slot) == tag_of(@salt, to_array<key_size>(@slots.key_at(slot)))
   }
@@ -95,10 +96,7 @@ pub inline fn Table.put(edit self, key: [u8; key_size], value: [u8; value_size])
 
   if @size >= @capacity { fail Full {} }
 
-  var entry = [u8(0); key_size + value_size]
-  entry[..key_size].copy_from(key)
-  entry[key_size..].copy_from(value)
-  @slots.push_in(slot, tag, entry)
+  @slots.push_in(slot, tag, key, value)
   @size += 1
 }
 

@@ -26,7 +26,10 @@ pub type SlotCount = Int where 1 <= it <= 1 << 32
 pub type Slots<key_size, value_size> {
   pub readonly count: SlotCount,
   pub readonly memory: List<u8>,
-} where memory.size == count * (tag_size + key_size + value_size)
+  // The first empty slot. A key that wrapped around can only be before it, so every later run of
+  // full slots is in order, from strongest to weakest, and can be shifted as a whole.
+  first_gap: Size = 0,
+} where first_gap < count and memory.size == count * (tag_size + key_size + value_size)
 
 pub fn Slots.new(count: SlotCount) -> Slots<key_size, value_size> {
   Slots { count, memory: List.filled(count * (tag_size + key_size + value_size), u8(0)) }
@@ -77,29 +80,87 @@ inline fn Slots.window_mask(self, first: Size, test: fn(u32) -> Bool) -> u32 {
   mask
 }
 
-// Puts an entry in the slot where it belongs. Each entry that loses its slot moves on, and takes
-// the next one that it can win.
-pub fn Slots.push_in(edit self, first: Size, tag: u32, entry: [u8; key_size + value_size]) {
+// Puts an entry in the slot where it belongs, and moves the weaker ones along to make room.
+pub inline fn Slots.push_in(
+  edit self,
+  first: Size,
+  tag: u32,
+  key: [u8; key_size],
+  value: [u8; value_size],
+) {
   require first < @count
 
-  var slot = first, carried_tag = tag, carried = entry
+  if first > @first_gap {
+    for gap in first..@count {
+      if @tag_at(gap) == empty_tag {
+        for slot in reverse first..gap { @copy_slot(from: slot, to: slot + 1) }
+        @write(first, tag, key, value)
+        return
+      }
+    }
+  }
+
+  hint.cold_path()
+  @push_in_around(first, tag, key, value)
+}
+
+// This works in any run, even one that has wrapped around. Each entry that loses its slot moves on,
+// and takes the next one that it can win.
+fn Slots.push_in_around(
+  edit self,
+  first: Size,
+  tag: u32,
+  key: [u8; key_size],
+  value: [u8; value_size],
+) {
+  require first < @count
+
+  hint.no_inline()
+
+  var slot = first, carried_tag = tag, carried_key = key, carried_value = value
   while @tag_at(slot) != empty_tag {
-    if is_stronger(carried_tag, carried[..key_size], @tag_at(slot), @key_at(slot)) {
-      (loser_tag, loser) = (@tag_at(slot), to_array<key_size + value_size>(@entry_at(slot)))
-      @write(slot, carried_tag, carried)
-      (carried_tag, carried) = (loser_tag, loser)
+    if is_stronger(carried_tag, carried_key, @tag_at(slot), @key_at(slot)) {
+      loser = (@tag_at(slot), to_array<key_size>(@key_at(slot)), @value_at(slot))
+      @write(slot, carried_tag, carried_key, carried_value)
+      (carried_tag, carried_key, carried_value) = loser
     }
 
     slot = @after(slot)
   }
 
-  @write(slot, carried_tag, carried)
+  @write(slot, carried_tag, carried_key, carried_value)
+  while @tag_at(@first_gap) != empty_tag { @first_gap += 1 }
 }
 
-// Overwrites a slot with the strongest entry that was pushed past it, which is the nearest such
-// entry. Then it does the same for the slot that that entry left, and clears the last one.
-pub fn Slots.pull_back(edit self, first: Size) {
+// Takes an entry out, moves back those that were pushed past it, and clears the slot that's left.
+pub inline fn Slots.pull_back(edit self, first: Size) {
   require first < @count
+
+  var hole = first
+  if first > @first_gap {
+    for slot in first + 1..@count {
+      // An empty slot's tag has the last home of all, so it ends this too.
+      if @home_of(@tag_at(slot)) >= slot {
+        @clear(slot - 1)
+        return
+      }
+
+      @copy_slot(from: slot, to: slot - 1)
+    }
+
+    hole = @count - 1
+  }
+
+  hint.cold_path()
+  @pull_back_around(hole)
+}
+
+// This works in any run. It overwrites a slot with the strongest entry that was pushed past it,
+// which is the nearest such entry. Then it does the same for the slot that that entry left.
+fn Slots.pull_back_around(edit self, first: Size) {
+  require first < @count
+
+  hint.no_inline()
 
   var hole = first, slot = @after(first)
 
@@ -107,14 +168,15 @@ pub fn Slots.pull_back(edit self, first: Size) {
   // weaker than those at the start, so it may have been pushed past that entry too.
   while @tag_at(slot) != empty_tag {
     if @distance(@home_of(@tag_at(slot)), slot) >= @distance(hole, slot) {
-      @write(hole, @tag_at(slot), to_array(@entry_at(slot)))
+      @copy_slot(from: slot, to: hole)
       hole = slot
     }
 
     slot = @after(slot)
   }
 
-  @write(hole, empty_tag, [0; key_size + value_size])
+  @clear(hole)
+  @first_gap = min(@first_gap, hole)
 }
 
 // Calls visit for each full slot, in order. Whether a slot is full can't be predicted, so this
@@ -208,9 +270,32 @@ pub inline fn Slots.set_value(edit self, slot: Size, value: [u8; value_size]) {
   @entry_at(slot)[key_size..].copy_from(value)
 }
 
-inline fn Slots.write(edit self, slot: Size, tag: u32, entry: [u8; key_size + value_size]) {
+inline fn Slots.write(
+  edit self,
+  slot: Size,
+  tag: u32,
+  key: [u8; key_size],
+  value: [u8; value_size],
+) {
+  require slot < @count
+
   @memory.store_le32(slot * tag_size, tag)
-  @entry_at(slot).copy_from(entry)
+  @entry_at(slot)[..key_size].copy_from(key)
+  @set_value(slot, value)
+}
+
+inline fn Slots.copy_slot(edit self, from: Size, to: Size) {
+  require from < @count, to < @count
+
+  @memory.store_le32(to * tag_size, @tag_at(from))
+  @memory.copy_items(@entry_start(from), @entry_start(to), key_size + value_size)
+}
+
+inline fn Slots.clear(edit self, slot: Size) {
+  require slot < @count
+
+  @memory.store_le32(slot * tag_size, empty_tag)
+  @entry_at(slot).fill(0)
 }
 
 pub inline fn to_array<size>(bytes: [u8]) -> [u8; size] {
@@ -245,6 +330,10 @@ pub spec fn Slots.is_canonical(self) -> Bool {
       @only_lost_to_stronger(slot)
     }
   }
+}
+
+pub spec fn Slots.knows_first_gap(self) -> Bool {
+  @tag_at(@first_gap) == empty_tag and every slot in 0..@first_gap { @tag_at(slot) != empty_tag }
 }
 
 spec fn Slots.only_lost_to_stronger(self, slot: Size) -> Bool {
