@@ -133,10 +133,26 @@ pub fn Table.edit_each(edit self, change: fn([u8; key_size], edit [u8; value_siz
 // The top half of the key's hash. It's stored so that moving an entry never hashes it again.
 inline fn tag_of<key_size>(salt: u64, key: [u8; key_size]) -> u32 {
   var hash = salt
-  for word in 0..key_size / 8 { hash = splitmix.mix(hash ^ key.load_le64(word * 8)) }
+  for word in 0..key_size / 8 { hash = splitmix.mix(hash ^ word_at(key, word * 8)) }
   if key_size % 8 != 0 {
     hash = splitmix.mix(hash ^ key[key_size / 8 * 8..].load_le64_padded())
   }
 
   max(u32(hash >> 32), empty_tag + 1)
+}
+
+// With `load_le64`, a key that was just made from a number takes a detour through a vector
+// register, which delays every probe. Written like this it doesn't, and one in memory is still
+// read whole.
+inline fn word_at<key_size>(key: [u8; key_size], at: Size) -> u64 {
+  require at + 8 <= key_size
+  tested claim result == key.load_le64(at)
+
+  var low: u32 = 0, high: u32 = 0
+  for k in 0..4 {
+    low |= u32(key[at + k]) << (8 * k)
+    high |= u32(key[at + 4 + k]) << (8 * k)
+  }
+
+  u64(low) | (u64(high) << 32)
 }
