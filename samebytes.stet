@@ -144,9 +144,9 @@ inline fn tag_of<key_size>(salt: u64, key: [u8; key_size]) -> u32 {
 // With `load_le64`, a key that was just made from a number takes a detour through a vector
 // register, which delays every probe. Written like this it doesn't, and one in memory is still
 // read whole.
-inline fn word_at<key_size>(key: [u8; key_size], at: Size) -> u64 {
-  require at + 8 <= key_size
-  tested claim result == key.load_le64(at)
+inline fn word_at(key: [u8], at: Size) -> u64 {
+  require at + 8 <= key.size
+  claim result == key.load_le64(at)
 
   var low: u32 = 0, high: u32 = 0
   for k in 0..4 {

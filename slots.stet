@@ -38,6 +38,8 @@ pub fn Slots.new(count: SlotCount) -> Slots<key_size, value_size> {
 // Returns the first slot from the key's home that doesn't hold a stronger key, and whether the key
 // is there. If it isn't, it's nowhere, and that's the slot where it belongs.
 pub inline fn Slots.probe(self, tag: u32, key: [u8; key_size]) -> (Size, Bool) {
+  tested claim result == @probe_each_slot(tag, key)
+
   // Most keys are at home or in the next slot, so both entries load while the tags do.
   home = @home_of(tag)
   @memory.prefetch(@entry_start(home))
@@ -60,6 +62,8 @@ pub inline fn Slots.probe(self, tag: u32, key: [u8; key_size]) -> (Size, Bool) {
 }
 
 fn Slots.probe_each_slot(self, tag: u32, key: [u8; key_size]) -> (Size, Bool) {
+  claim result.0 < @count
+
   hint.no_inline()
 
   var slot = @home_of(tag)
