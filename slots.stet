@@ -49,11 +49,10 @@ pub inline fn Slots.probe(self, tag: u32, key: [u8; key_size]) -> (Size, Bool) {
   if home + window <= @count {
     same = @window_mask(home, other => other == tag)
     if same != 0 {
-      slot = home + same.trailing_zeros()
+      slot = home + first_in_window(same)
       if @key_at(slot) == key { return (slot, true) }
     } else if @tag_at(home + window - 1) < tag {
-      // The stronger keys all come first, since none of them could have passed a weaker one.
-      return (home + window - @window_mask(home, other => other <= tag).count_ones(), false)
+      return (home + first_in_window(@window_mask(home, other => other <= tag)), false)
     }
   }
 
@@ -82,6 +81,13 @@ inline fn Slots.window_mask(self, first: Size, test: fn(u32) -> Bool) -> u32 {
   }
 
   mask
+}
+
+inline fn first_in_window(mask: u32) -> Size {
+  require 0 < mask < 1 << window
+  claim result < window
+
+  mask.trailing_zeros()
 }
 
 // Puts an entry in the slot where it belongs, and moves the weaker ones along to make room.
@@ -133,7 +139,7 @@ fn Slots.push_in_around(
   }
 
   @write(slot, carried_tag, carried_key, carried_value)
-  while @tag_at(@first_gap) != empty_tag { @first_gap += 1 }
+  while @tag_at(@first_gap) != empty_tag { @first_gap = @after(@first_gap) }
 }
 
 // Takes an entry out, moves back those that were pushed past it, and clears the slot that's left.
@@ -192,6 +198,8 @@ pub fn Slots.each<key_size, value_size, E>(
   for first in 0..@count by 64 {
     var full = @full_slots_from(first)
     while full != 0 {
+      invariant @count - first >= 64 or full >> (@count - first) == 0
+
       slot = first + masks.first_set_bit(full)
       @memory.prefetch(@entry_start(slot) + lookahead)
       visit(to_array(@key_at(slot)), @value_at(slot))
@@ -204,6 +212,8 @@ pub fn Slots.edit_each(edit self, change: fn([u8; key_size], edit [u8; value_siz
   for first in 0..@count by 64 {
     var full = @full_slots_from(first)
     while full != 0 {
+      invariant @count - first >= 64 or full >> (@count - first) == 0
+
       slot = first + masks.first_set_bit(full)
       @memory.prefetch(@entry_start(slot) + lookahead)
       var value = @value_at(slot)
@@ -217,6 +227,7 @@ pub fn Slots.edit_each(edit self, change: fn([u8; key_size], edit [u8; value_siz
 // A bit for each of the next 64 slots, which is set if it's full.
 simd fn Slots.full_slots_from(self, first: Size) -> u64 {
   require first < @count
+  claim @count - first >= 64 or result >> (@count - first) == 0
 
   if first + 64 <= @count {
     tags = @memory[first * tag_size..][..64 * tag_size]
@@ -224,7 +235,12 @@ simd fn Slots.full_slots_from(self, first: Size) -> u64 {
   }
 
   var full: u64 = 0
-  for k in 0..@count - first { full |= u64(@tag_at(first + k) != empty_tag) << k }
+  for k in 0..@count - first {
+    invariant full >> k == 0
+
+    full |= u64(@tag_at(first + k) != empty_tag) << k
+  }
+
   full
 }
 
