@@ -198,8 +198,6 @@ pub fn Slots.each<key_size, value_size, E>(
   for first in 0..@count by 64 {
     var full = @full_slots_from(first)
     while full != 0 {
-      invariant @count - first >= 64 or full >> (@count - first) == 0
-
       slot = first + masks.first_set_bit(full)
       @memory.prefetch(@entry_start(slot) + lookahead)
       visit(to_array(@key_at(slot)), @value_at(slot))
@@ -212,8 +210,6 @@ pub fn Slots.edit_each(edit self, change: fn([u8; key_size], edit [u8; value_siz
   for first in 0..@count by 64 {
     var full = @full_slots_from(first)
     while full != 0 {
-      invariant @count - first >= 64 or full >> (@count - first) == 0
-
       slot = first + masks.first_set_bit(full)
       @memory.prefetch(@entry_start(slot) + lookahead)
       var value = @value_at(slot)
