@@ -1,7 +1,10 @@
 # Notes
 
 ## Open questions about the spec
-None.
+- May a new version change the bytes and the checksum? The spec leaves the layout and the hash to
+  the builder, but README.md has since published them, and peers on different versions would seem to
+  diverge. So they're kept. That's what now limits the package: the format fixes all of its memory,
+  of which the tags are a seventh in a `<8, 16>` table, and XXH64 is a third of a match's time.
 
 ## What must always hold
 1. Two peers who hold the same units have the same bytes, however they came by them. Nothing that
@@ -12,9 +15,10 @@ None.
 4. An insertion is refused only when the key is new and the table is full, and then nothing changes.
 5. Once a table is set up, using it never allocates.
 6. Ten million operations on a hundred thousand units take seconds at most.
+7. Every version gives the same bytes, checksum and order of visits for the same entries.
 
 ## Other rules
-- A checksum, `each` and `edit_each` read every slot, so their time goes by the capacity and not by
+- A checksum, `each` and `edit_each` look at every slot, so their time goes by the capacity and not by
   the size.
 - A key or a value may have no bytes. A table with empty values is a set.
 - A capacity below 0 or above 2^31 is the caller's mistake, and panics. A capacity of 0 is allowed.

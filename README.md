@@ -58,9 +58,17 @@ It's the same on every machine, and all numbers are little-endian. `mix` is Spli
   around at the end.
 
 ## Speed
-Ten million random operations on a hundred thousand units, with 8-byte keys and 16-byte values, took
-0.6 to 0.8 s on one core of a Xeon server, even in a full table. That includes checking each answer.
-To time it, run `stet build test/ten_million.stet -o tmp/bench && tmp/bench`.
+These times are for a hundred thousand units with 8-byte keys and 16-byte values, on one core of a
+shared Xeon server. With room for 150,000, the table takes 5.6 MB.
+
+| Load | Time | Program |
+|-|-|-|
+| Fifty million random lookups, puts and removals | 1.7 to 2.2 s | test/game_loads.stet |
+| A match of 3,000 ticks. Each edits every unit, rewrites 10,000, replaces 1,000 and takes the checksum | 3.1 to 4.3 s | test/game_loads.stet |
+| Ten million random operations with each answer checked, even in a full table | 0.4 to 0.6 s | test/ten_million.stet |
+
+The checksum is about a third of a tick. To time a program, run
+`stet build test/game_loads.stet -o tmp/bench && tmp/bench`.
 
 ## What's proved, and what's tested
 These are proved, for tables of `<4, 0>`, `<8, 16>` and `<19, 5>`:
@@ -69,12 +77,18 @@ These are proved, for tables of `<4, 0>`, `<8, 16>` and `<19, 5>`:
   `has` finds the right keys is only tested.
 - No call but `new` allocates, unless a closure that you pass does.
 
+It's also proved, for `<8, 16>`, that no call on a table but `remove` can panic, unless a closure
+that you pass does.
+
 These are only tested:
 - Tables have the same bytes exactly when they have the same entries, and lookups agree with a list.
   After each of many generated steps, the tests compare the table with a plain list, which works out
   its bytes from nothing. They also try every history of ten keys that tie and wrap around, at each
   capacity up to ten. The ten million operations are checked against an array, and their final bytes
   against a table that was filled in another order.
+- The quick ways to find a key, shift entries and skip empty slots give the same answers as the plain
+  ones. The same tests cover them, and the first two loads above have to give the checksums that the
+  package's first version gave.
 - Every call ends.
 
 That `size` never goes below zero is checked on every removal.
