@@ -6,7 +6,6 @@
 //
 // The caller has to keep at least one slot empty, since that's what ends each loop here.
 
-import hint
 import masks
 
 // A slot has a tag and an entry, which is a key and then a value. Both are all zeros if it's empty.
@@ -56,14 +55,11 @@ pub inline fn Slots.probe(self, tag: u32, key: [u8; key_size]) -> (Size, Bool) {
     }
   }
 
-  hint.cold_path()
   @probe_each_slot(tag, key)
 }
 
 fn Slots.probe_each_slot(self, tag: u32, key: [u8; key_size]) -> (Size, Bool) {
   claim result.0 < @count
-
-  hint.no_inline()
 
   var slot = @home_of(tag)
   while is_stronger(@tag_at(slot), @key_at(slot), tag, key) { slot = @after(slot) }
@@ -110,7 +106,6 @@ pub inline fn Slots.push_in(
     }
   }
 
-  hint.cold_path()
   @push_in_around(first, tag, key, value)
 }
 
@@ -124,8 +119,6 @@ fn Slots.push_in_around(
   value: [u8; value_size],
 ) {
   require first < @count
-
-  hint.no_inline()
 
   var slot = first, carried_tag = tag, carried_key = key, carried_value = value
   while @tag_at(slot) != empty_tag {
@@ -161,7 +154,6 @@ pub inline fn Slots.pull_back(edit self, first: Size) {
     hole = @count - 1
   }
 
-  hint.cold_path()
   @pull_back_around(hole)
 }
 
@@ -169,8 +161,6 @@ pub inline fn Slots.pull_back(edit self, first: Size) {
 // which is the nearest such entry. Then it does the same for the slot that that entry left.
 fn Slots.pull_back_around(edit self, first: Size) {
   require first < @count
-
-  hint.no_inline()
 
   var hole = first, slot = @after(first)
 
