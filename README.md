@@ -77,9 +77,6 @@ These are proved, for tables of `<4, 0>`, `<8, 16>` and `<19, 5>`:
   `has` finds the right keys is only tested.
 - No call but `new` allocates, unless a closure that you pass does.
 
-It's also proved, for `<8, 16>`, that no call on a table but `remove` can panic, unless a closure
-that you pass does.
-
 These are only tested:
 - Tables have the same bytes exactly when they have the same entries, and lookups agree with a list.
   After each of many generated steps, the tests compare the table with a plain list, which works out
@@ -91,4 +88,5 @@ These are only tested:
   package's first version gave.
 - Every call ends.
 
-That `size` never goes below zero is checked on every removal.
+That `size` never goes below zero is checked on every removal. A program that says `must not panic`
+can use every other call, which test/cannot_panic.stet confirms for `<8, 16>`.

@@ -5,11 +5,16 @@ must not panic
 
 import samebytes { Table }
 
-fn main() {
-  var units = Table<8, 16>.new(100), parity: u8 = 0
-  units.put([1; 8], [2; 16])
-  units.edit_each((key, edit value) => value[0] = key[0])
-  units.each((_, value) => parity ^= value[0])
-  Console.print("{units.has([1; 8])} {units.get([2; 8]) is none} {parity}")
+pub fn use_calls(edit units: Table<8, 16>, key: [u8; 8], value: [u8; 16]) {
+  var parity: u8 = 0
+  units.put(key, value)
+  units.edit_each((each_key, edit each_value) => each_value[0] = each_key[0])
+  units.each((_, each_value) => parity ^= each_value[0])
+  Console.print("{units.has(key)} {units.get(key) is none} {parity}")
   Console.print("{units.bytes().size} {units.checksum()}")
+}
+
+fn main() {
+  var units = Table<8, 16>.new(100)
+  use_calls(edit units, [1; 8], [2; 16])
 }
