@@ -32,3 +32,8 @@ pub fn use_odd_sizes(key: [u8; 19], value: [u8; 5]) {
   var units = Table<19, 5>.new(100)
   use_every_call(edit units, key, value)
 }
+
+pub fn use_long_keys(key: [u8; 35], value: [u8; 2]) {
+  var units = Table<35, 2>.new(100)
+  use_every_call(edit units, key, value)
+}

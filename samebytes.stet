@@ -59,6 +59,7 @@ pub fn Table.bytes(self) -> [u8] {
 // The XXH64 hash of the bytes, for peers to exchange in their place.
 pub fn Table.checksum(self) -> u64 {
   claim never allocates
+  claim result == xxh.xxh64(@bytes(), seed: 0)
 
   xxh.xxh64(@slots.memory)
 }
@@ -132,8 +133,15 @@ pub fn Table.edit_each(edit self, change: fn([u8; key_size], edit [u8; value_siz
 
 // The top half of the key's hash. It's stored so that moving an entry never hashes it again.
 inline fn tag_of<key_size>(salt: u64, key: [u8; key_size]) -> u32 {
+  claim result == published_tag(salt, key)
+
   var hash = salt
-  for word in 0..key_size / 8 { hash = splitmix.mix(hash ^ word_at(key, word * 8)) }
+  for word in 0..key_size / 8 {
+    invariant hash == hash_of_words(salt, key, word)
+
+    hash = splitmix.mix(hash ^ word_at(key, word * 8))
+  }
+
   if key_size % 8 != 0 {
     hash = splitmix.mix(hash ^ key[key_size / 8 * 8..].load_le64_padded())
   }
@@ -155,4 +163,18 @@ inline fn word_at(key: [u8], at: Size) -> u64 {
   }
 
   u64(low) | (u64(high) << 32)
+}
+
+// The tag as README.md defines it.
+spec fn published_tag(salt: u64, key: [u8]) -> u32 {
+  claim result != empty_tag
+
+  u32(max(hash_of_words(salt, key, (key.size + 7) / 8) >> 32, 1))
+}
+
+// The hash of a key's first words. A word has 8 bytes, or what's left at the end.
+spec fn hash_of_words(salt: u64, key: [u8], words: Int) -> u64 {
+  if words <= 0 { return salt }
+  word = key[min(8 * words - 8, key.size)..min(8 * words, key.size)]
+  splitmix.mix(hash_of_words(salt, key, words - 1) ^ word.load_le64_padded())
 }

@@ -115,6 +115,40 @@ test "the format is the one that README.md gives" {
     == concat(["knight   ", [u8(90)], [u8(0); 20], "archer   ", [u8(30)], "catapults", [u8(60)]])
 }
 
+// The nine entries fill the table, and its last byte isn't zero.
+fn checksum_at_sizes<key_size, value_size>() -> u64 {
+  var units = Table<key_size, value_size>.new(9, seed: 7)
+  for n in 0..9 {
+    units.put(counting_from<key_size>(u8(n)), counting_from<value_size>(u8(100 + n)))
+  }
+
+  units.checksum()
+}
+
+// These come from the same program in another language, which has its own XXH64.
+test "the checksum is the published one, whatever the table's length and the key's" {
+  expect checksum_at_sizes<4, 4>() == 0x0ab0_3cd0_470e_ed56    // 156 bytes
+  expect checksum_at_sizes<4, 1>() == 0x0416_c58d_90a3_1800    // 117
+  expect checksum_at_sizes<25, 1>() == 0x39d4_aa4b_2bac_705e   // 390
+  expect checksum_at_sizes<33, 2>() == 0x17cb_27d6_ac19_0d04   // 507
+  expect checksum_at_sizes<64, 1>() == 0x5452_214e_b5eb_347d   // 897
+  expect checksum_at_sizes<100, 3>() == 0x12a9_1da8_3a48_19b7  // 1,391
+}
+
+fn expect_plain_tag<key_size>(seed: u64) {
+  var rng = random.new(seed), key = [u8(0); key_size]
+  for edit byte in key { byte = u8(rng.below(256)) }
+  plain = PlainTable { capacity: 3, seed, entry_size: key_size }
+  expect tag_of(Table<key_size, 0>.new(3, seed).salt, key) == plain.tag(key)
+}
+
+test "a tag takes in the whole of a long key" (seed: u64) {
+  expect_plain_tag<25>(seed)
+  expect_plain_tag<32>(seed)
+  expect_plain_tag<71>(seed)
+  expect_plain_tag<300>(seed)
+}
+
 // In a full table with a random hash, keys are 1.5 slots from home on average, and the farthest is
 // about 10. Crowding makes those hundreds. The few keys that wrap around go further whatever the
 // hash, since they lose to the whole first run, so they only count toward the average.
@@ -174,7 +208,9 @@ fn compare<key_size, value_size>(take start: PlainTable, keys: [[u8; key_size]],
       }
     }
 
-    expect real.bytes() == plain.bytes() and real.size == plain.entries.size
+    bytes = plain.bytes()
+    expect real.bytes() == bytes and real.checksum() == xxh.xxh64(bytes)
+    expect real.size == plain.entries.size
     for key in keys {
       expect real.get(key).map(value => value.list()) == plain.get(key)
       expect real.has(key) == (plain.get(key) is not none)
@@ -219,6 +255,7 @@ test "it agrees with a plain list, at any size of key and value" (
   compare_sizes<4, 1>(capacity, seed, steps)
   compare_sizes<8, 16>(capacity, seed, steps)
   compare_sizes<19, 5>(capacity, seed, steps)
+  compare_sizes<35, 2>(capacity, seed, steps)
 }
 
 // The weakest tags have their homes at the end of the table, so their keys wrap around to the
