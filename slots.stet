@@ -6,7 +6,10 @@
 //
 // The caller has to keep at least one slot empty, since that's what ends each loop here.
 
+part proofs/bytes
+
 import masks
+import ./layout { Cell, blank }
 
 // A slot has a tag and an entry, which is a key and then a value. Both are all zeros if it's empty.
 // All the tags come first, so that a probe reads little memory, and then all the entries.
@@ -251,7 +254,9 @@ inline fn Slots.distance(self, from: Size, to: Size) -> Int {
 
 pub inline fn Slots.tag_at(self, slot: Size) -> u32 {
   require slot < @count
+  claim result == @cells()[slot].tag
 
+  proof cell_is_read<key_size, value_size>(@memory, @count, slot)
   @memory.load_le32(slot * tag_size)
 }
 
@@ -266,14 +271,29 @@ inline fn Slots.entry_at(self, slot: Size) -> edit [u8] {
   @memory[start..start + key_size + value_size]
 }
 
-pub inline fn Slots.key_at(self, slot: Size) -> [u8] { @entry_at(slot)[..key_size] }
+pub inline fn Slots.key_at(self, slot: Size) -> [u8] {
+  require slot < @count
+  claim result == @cells()[slot].key
+
+  proof cell_is_read<key_size, value_size>(@memory, @count, slot)
+  @entry_at(slot)[..key_size]
+}
 
 pub inline fn Slots.value_at(self, slot: Size) -> [u8; value_size] {
+  require slot < @count
+  claim result == @cells()[slot].value
+
+  proof cell_is_read<key_size, value_size>(@memory, @count, slot)
   to_array(@entry_at(slot)[key_size..])
 }
 
 pub inline fn Slots.set_value(edit self, slot: Size, value: [u8; value_size]) {
+  require slot < @count
+  claim @cells() == (old @cells()).with_item_at(slot, Cell { ..(old @cells())[slot], value })
+
+  proof cell_is_read<key_size, value_size>(@memory, @count, slot)
   @entry_at(slot)[key_size..].copy_from(value)
+  proof only_one_cell_changes<key_size, value_size>(old @memory, @memory, @count, slot)
 }
 
 inline fn Slots.write(
@@ -284,33 +304,65 @@ inline fn Slots.write(
   value: [u8; value_size],
 ) {
   require slot < @count
+  claim @cells() == (old @cells()).with_item_at(slot, Cell { tag, key, value })
 
   @memory.store_le32(slot * tag_size, tag)
   @entry_at(slot)[..key_size].copy_from(key)
+  proof only_one_cell_changes<key_size, value_size>(old @memory, @memory, @count, slot)
   @set_value(slot, value)
 }
 
 inline fn Slots.copy_slot(edit self, from: Size, to: Size) {
   require from < @count, to < @count
+  claim @cells() == (old @cells()).with_item_at(to, (old @cells())[from])
 
+  proof cell_is_read<key_size, value_size>(@memory, @count, from)
   @memory.store_le32(to * tag_size, @tag_at(from))
   @memory.copy_items(@entry_start(from), @entry_start(to), key_size + value_size)
+  proof only_one_cell_changes<key_size, value_size>(old @memory, @memory, @count, to)
 }
 
 inline fn Slots.clear(edit self, slot: Size) {
   require slot < @count
+  claim @cells() == (old @cells()).with_item_at(slot, blank(key_size, value_size))
 
   @memory.store_le32(slot * tag_size, empty_tag)
   @entry_at(slot).fill(0)
+  proof only_one_cell_changes<key_size, value_size>(old @memory, @memory, @count, slot)
 }
 
 pub inline fn to_array<size>(bytes: [u8]) -> [u8; size] {
+  claim result == bytes
+
   var array = [u8(0); size]
   array.copy_from(bytes)
   array
 }
 
 // The table's claims are written in terms of these definitions, which are never built.
+
+pub spec fn Slots.cells(self) -> [Cell] { cells_in<key_size, value_size>(@memory, @count) }
+
+spec fn cells_in<key_size, value_size>(memory: [u8], count: Int) -> [Cell] {
+  opaque
+
+  require count >= 0, memory.size == count * (tag_size + key_size + value_size)
+  claim result.size == count
+
+  range_list(0, count).map(slot => cell_in<key_size, value_size>(memory, count, slot))
+}
+
+// Where a slot's parts are, as README.md gives it.
+spec fn cell_in<key_size, value_size>(memory: [u8], count: Int, slot: Int) -> Cell {
+  require 0 <= slot < count, memory.size == count * (tag_size + key_size + value_size)
+
+  start = count * tag_size + slot * (key_size + value_size)
+  Cell {
+    tag: memory.load_le32(slot * tag_size),
+    key: memory[start..start + key_size],
+    value: memory[start + key_size..start + key_size + value_size],
+  }
+}
 
 pub spec fn Slots.full(self) -> [Int] {
   range_list(0, @count).filter(slot => @tag_at(slot) != empty_tag)
