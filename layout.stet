@@ -1,6 +1,8 @@
 // What the slots hold, as a plain list of cells with no bytes to index. The claims are written in
 // these terms. None of this is ever built.
 
+part proofs/one_layout
+
 // What one slot holds.
 pub spec data Cell { tag: u32, key: List<u8>, value: List<u8> }
 
@@ -9,4 +11,48 @@ pub spec fn Cell.is_full(self) -> Bool { @tag != 0 }
 // An empty slot is all zeros.
 pub spec fn blank(key_size: Int, value_size: Int) -> Cell {
   Cell { tag: 0, key: repeated_byte(0, key_size), value: repeated_byte(0, value_size) }
+}
+
+// The priority rule.
+pub spec fn Cell.beats(self, other: Cell) -> Bool {
+  @tag > other.tag or (@tag == other.tag and other.key.less(@key))
+}
+
+pub spec fn home(count: Int, tag: u32) -> Int {
+  opaque
+
+  claim if count > 0 { 0 <= result < count }
+
+  (0xffff_ffff - Int(tag)) * count / (1 << 32)
+}
+
+// Whether a probe that starts at `from` passes `slot` before it gets to `to`. It may wrap around.
+pub spec fn is_between(from: Int, slot: Int, to: Int) -> Bool {
+  if from <= to { from <= slot < to } else { from <= slot or slot < to }
+}
+
+// Whether every slot from a cell's home up to this one holds a stronger key.
+pub spec fn is_pushed_to(cells: [Cell], cell: Cell, slot: Int) -> Bool {
+  every passed in 0..cells.size {
+    if is_between(home(cells.size, cell.tag), passed, slot) { cells[passed].beats(cell) }
+  }
+}
+
+// The layout rule.
+pub spec fn is_in_order(cells: [Cell]) -> Bool {
+  every slot in 0..cells.size {
+    if cells[slot].is_full() { is_pushed_to(cells, cells[slot], slot) }
+  }
+}
+
+// Whether nothing has left a trace in an empty slot.
+pub spec fn is_clean(cells: [Cell], empty: Cell) -> Bool {
+  every cell in cells { cell.is_full() or cell == empty }
+}
+
+// Whether each entry of the first list is somewhere in the second.
+pub spec fn is_within(ours: [Cell], theirs: [Cell]) -> Bool {
+  every cell in ours {
+    if cell.is_full() { theirs.has(cell) }
+  }
 }

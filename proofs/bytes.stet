@@ -34,3 +34,32 @@ proof fn only_one_cell_changes<key_size, value_size>(was: [u8], now: [u8], count
   unfold cells_in<key_size, value_size>(now, count)
   unfold cells_in<key_size, value_size>(was, count)
 }
+
+// Every byte belongs to some cell.
+pub proof fn Slots.same_cells_same_bytes(self, other: Slots<key_size, value_size>) {
+  require @count == other.count
+  claim (@memory == other.memory) == (@cells() == other.cells())
+
+  if @cells() == other.cells() {
+    same_first_slots<key_size, value_size>(@memory, other.memory, @count, @count)
+  }
+}
+
+proof fn same_first_slots<key_size, value_size>(ours: [u8], theirs: [u8], count: Int, slots: Int) {
+  spec entries = count * tag_size
+  spec entry_size = key_size + value_size
+
+  require 0 <= slots <= count, ours.size == theirs.size == count * (tag_size + entry_size)
+  require cells_in<key_size, value_size>(ours, count)
+    == cells_in<key_size, value_size>(theirs, count)
+  decreases slots
+
+  claim every at in 0..slots * tag_size { ours[at] == theirs[at] }
+  claim every at in entries..entries + slots * entry_size { ours[at] == theirs[at] }
+
+  if slots > 0 {
+    same_first_slots<key_size, value_size>(ours, theirs, count, slots - 1)
+    cell_is_read<key_size, value_size>(ours, count, slots - 1)
+    cell_is_read<key_size, value_size>(theirs, count, slots - 1)
+  }
+}

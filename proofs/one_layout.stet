@@ -1,0 +1,48 @@
+// The layout rule allows just one layout for any entries.
+part of layout
+
+pub proof fn only_one_layout(ours: [Cell], theirs: [Cell], empty: Cell) {
+  require ours.size == theirs.size, is_within(ours, theirs), is_within(theirs, ours)
+  require is_in_order(ours), is_clean(ours, empty), is_in_order(theirs), is_clean(theirs, empty)
+  claim ours == theirs
+
+  prove every slot in 0..ours.size { ours[slot] == theirs[slot] } by {
+    never_stronger(ours, theirs, slot)
+    never_stronger(theirs, ours, slot)
+    if ours[slot].is_full() and theirs.find(ours[slot]) is some(there) {
+      no_key_twice(theirs, slot, there)
+    }
+  }
+}
+
+// Two slots with the same key would have the same home, so one would have lost to the other.
+pub proof fn no_key_twice(cells: [Cell], one: Int, other: Int) {
+  require is_in_order(cells), 0 <= one < cells.size, 0 <= other < cells.size
+  claim if cells[one].is_full() and cells[one].tag == cells[other].tag {
+    one == other or cells[one].key != cells[other].key
+  }
+}
+
+// If our cell beat theirs, their table would have placed it before this slot. Ours would then beat
+// theirs in that slot too, with a still stronger cell, and that can't go on forever.
+proof fn never_stronger(ours: [Cell], theirs: [Cell], slot: Int) {
+  require ours.size == theirs.size, is_within(ours, theirs), is_in_order(ours), is_in_order(theirs)
+  require 0 <= slot < ours.size
+  decreases ours.count(cell => cell.beats(ours[slot]))
+  claim if ours[slot].is_full() { not ours[slot].beats(theirs[slot]) }
+
+  if ours[slot].is_full() and ours[slot].beats(theirs[slot]) {
+    there = theirs.find(ours[slot]) else 0
+    prove theirs[there] == ours[slot]
+    prove is_between(home(ours.size, ours[slot].tag), there, slot)
+    prove ours[there].beats(ours[slot])
+    fewer_beat_the_stronger(ours, ours[there], ours[slot])
+    never_stronger(ours, theirs, there)
+  }
+}
+
+proof fn fewer_beat_the_stronger(cells: [Cell], strong: Cell, weak: Cell) {
+  require strong.beats(weak)
+  claim cells.count(cell => cell.beats(strong)) + Int(cells.has(strong))
+    <= cells.count(cell => cell.beats(weak))
+}
