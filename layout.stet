@@ -1,12 +1,17 @@
 // What the slots hold, as a plain list of cells with no bytes to index. The claims are written in
 // these terms. None of this is ever built.
 
-part proofs/one_layout
+part proofs/one_layout, proofs/probe
 
 // What one slot holds.
 pub spec data Cell { tag: u32, key: List<u8>, value: List<u8> }
 
 pub spec fn Cell.is_full(self) -> Bool { @tag != 0 }
+
+pub spec fn Cell.has_key(self, tag: u32, key: [u8]) -> Bool { @tag == tag and @key == key }
+
+// A cell that stands for a key whose value isn't known.
+pub spec fn sought(tag: u32, key: [u8]) -> Cell { Cell { tag, key, value: [] } }
 
 // An empty slot is all zeros.
 pub spec fn blank(key_size: Int, value_size: Int) -> Cell {
@@ -38,6 +43,11 @@ pub spec fn is_pushed_to(cells: [Cell], cell: Cell, slot: Int) -> Bool {
   }
 }
 
+// Whether this is the first slot from a cell's home that doesn't hold a stronger key.
+pub spec fn is_place_for(cells: [Cell], cell: Cell, slot: Int) -> Bool {
+  0 <= slot < cells.size and is_pushed_to(cells, cell, slot) and not cells[slot].beats(cell)
+}
+
 // The layout rule.
 pub spec fn is_in_order(cells: [Cell]) -> Bool {
   every slot in 0..cells.size {
@@ -55,4 +65,10 @@ pub spec fn is_within(ours: [Cell], theirs: [Cell]) -> Bool {
   every cell in ours {
     if cell.is_full() { theirs.has(cell) }
   }
+}
+
+pub spec fn is_first_gap(cells: [Cell], gap: Int) -> Bool {
+  0 <= gap < cells.size
+    and not cells[gap].is_full()
+    and every slot in 0..gap { cells[slot].is_full() }
 }

@@ -9,7 +9,7 @@
 part proofs/bytes
 
 import masks
-import ./layout { Cell, blank }
+import ./layout { Cell, blank, is_in_order, is_place_for, is_pushed_to, sought }
 
 // A slot has a tag and an entry, which is a key and then a value. Both are all zeros if it's empty.
 // All the tags come first, so that a probe reads little memory, and then all the entries.
@@ -40,7 +40,13 @@ pub fn Slots.new(count: SlotCount) -> Slots<key_size, value_size> {
 // Returns the first slot from the key's home that doesn't hold a stronger key, and whether the key
 // is there. If it isn't, it's nowhere, and that's the slot where it belongs.
 pub inline fn Slots.probe(self, tag: u32, key: [u8; key_size]) -> (Size, Bool) {
-  tested claim result == @probe_each_slot(tag, key)
+  proved require @is_canonical(), @knows_first_gap(), tag != empty_tag
+  claim is_place_for(@cells(), sought(tag, key), result.0)
+  claim result.1 == @cells()[result.0].has_key(tag, key)
+  claim result.1 == any cell in @cells() { cell.has_key(tag, key) }
+  claim result == @probe_each_slot(tag, key)
+
+  proof layout.one_place_for(@cells(), sought(tag, key))
 
   // Most keys are at home or in the next slot, so both entries load while the tags do.
   home = @home_of(tag)
@@ -62,16 +68,27 @@ pub inline fn Slots.probe(self, tag: u32, key: [u8; key_size]) -> (Size, Bool) {
 }
 
 fn Slots.probe_each_slot(self, tag: u32, key: [u8; key_size]) -> (Size, Bool) {
+  proved require @knows_first_gap(), tag != empty_tag
   claim result.0 < @count
+  claim is_place_for(@cells(), sought(tag, key), result.0)
+  claim result.1 == @cells()[result.0].has_key(tag, key)
+  claim terminates
 
   var slot = @home_of(tag)
-  while is_stronger(@tag_at(slot), @key_at(slot), tag, key) { slot = @after(slot) }
+  while is_stronger(@tag_at(slot), @key_at(slot), tag, key) {
+    invariant slot < @count and is_pushed_to(@cells(), sought(tag, key), slot)
+    decreases @distance(slot, @first_gap)
+
+    slot = @after(slot)
+  }
+
   (slot, @tag_at(slot) == tag and @key_at(slot) == key)
 }
 
 // A bit for each slot of the window that starts here, which is set if its tag passes the test.
 inline fn Slots.window_mask(self, first: Size, test: fn(u32) -> Bool) -> u32 {
   require first + window <= @count
+  claim every k in 0..window { has_bit(result, k) == test(@tag_at(first + k)) }
 
   tags = @memory[first * tag_size..][..window * tag_size]
   var mask: u32 = 0
@@ -85,6 +102,7 @@ inline fn Slots.window_mask(self, first: Size, test: fn(u32) -> Bool) -> u32 {
 inline fn first_in_window(mask: u32) -> Size {
   require 0 < mask < 1 << window
   claim result < window
+  claim has_bit(mask, result) and every k in 0..result { not has_bit(mask, k) }
 
   mask.trailing_zeros()
 }
@@ -241,7 +259,11 @@ inline fn is_stronger(tag: u32, key: [u8], other_tag: u32, other_key: [u8]) -> B
 // Stronger keys have earlier homes. Apart from the few keys that wrap around, that keeps each run
 // of full slots in order of home, as Robin Hood hashing does, so a miss costs about what a hit
 // does.
-inline fn Slots.home_of(self, tag: u32) -> Size { Int((u64(~tag) * u64(@count)) >> 32) }
+inline fn Slots.home_of(self, tag: u32) -> Size {
+  claim result == layout.home(@count, tag) by { unfold layout.home(@count, tag) }
+
+  Int((u64(~tag) * u64(@count)) >> 32)
+}
 
 inline fn Slots.after(self, slot: Size) -> Size {
   if slot + 1 < @count { slot + 1 } else { 0 }
@@ -381,23 +403,7 @@ pub spec fn Slots.others(self, key: [u8; key_size]) -> Set<[u8; key_size + value
 
 // Whether this is the one layout that the entries allow.
 pub spec fn Slots.is_canonical(self) -> Bool {
-  every slot in 0..@count {
-    if @tag_at(slot) == empty_tag {
-      @entry_at(slot).all(byte => byte == 0)
-    } else {
-      @only_lost_to_stronger(slot)
-    }
-  }
+  is_in_order(@cells()) and layout.is_clean(@cells(), blank(key_size, value_size))
 }
 
-pub spec fn Slots.knows_first_gap(self) -> Bool {
-  @tag_at(@first_gap) == empty_tag and every slot in 0..@first_gap { @tag_at(slot) != empty_tag }
-}
-
-spec fn Slots.only_lost_to_stronger(self, slot: Size) -> Bool {
-  home = @home_of(@tag_at(slot))
-  every step in 0..@distance(home, slot) {
-    passed = (home + step) % @count
-    is_stronger(@tag_at(passed), @key_at(passed), @tag_at(slot), @key_at(slot))
-  }
-}
+pub spec fn Slots.knows_first_gap(self) -> Bool { layout.is_first_gap(@cells(), @first_gap) }
