@@ -1,7 +1,7 @@
 // What the slots hold, as a plain list of cells with no bytes to index. The claims are written in
 // these terms. None of this is ever built.
 
-part proofs/one_layout, proofs/probe
+part proofs/one_layout, proofs/probe, proofs/push_in
 
 // What one slot holds.
 pub spec data Cell { tag: u32, key: List<u8>, value: List<u8> }
@@ -71,4 +71,13 @@ pub spec fn is_first_gap(cells: [Cell], gap: Int) -> Bool {
   0 <= gap < cells.size
     and not cells[gap].is_full()
     and every slot in 0..gap { cells[slot].is_full() }
+}
+
+pub spec fn entry_count(cells: [Cell]) -> Int { cells.count(cell => cell.is_full()) }
+
+// Whether an entry whose key isn't in the table has lost every slot from its home up to this one.
+pub spec fn is_carried_to(cells: [Cell], cell: Cell, slot: Int) -> Bool {
+  cell.is_full()
+    and is_pushed_to(cells, cell, slot)
+    and every other in cells { not other.has_key(cell.tag, cell.key) }
 }

@@ -116,12 +116,29 @@ pub inline fn Slots.push_in(
   value: [u8; value_size],
 ) {
   require first < @count
+  proved require @is_canonical(), @knows_first_gap(), layout.entry_count(@cells()) < @count - 1
+  proved require layout.is_carried_to(@cells(), Cell { tag, key, value }, first)
+  proved require Cell { tag, key, value }.beats(@cells()[first])
+  claim @is_canonical() and @knows_first_gap()
+  claim is_permutation(@cells() + [@blank()], old @cells() + [Cell { tag, key, value }])
+  claim terminates
 
+  spec before = @cells()
   if first > @first_gap {
     for gap in first..@count {
+      invariant @cells() == before and every slot in first..gap { before[slot].is_full() }
+
       if @tag_at(gap) == empty_tag {
-        for slot in reverse first..gap { @copy_slot(from: slot, to: slot + 1) }
+        for slot in reverse first..gap {
+          invariant every at in 0..@count {
+            @cells()[at] == before[if slot < at <= gap { at - 1 } else { at }]
+          }
+
+          @copy_slot(from: slot, to: slot + 1)
+        }
+
         @write(first, tag, key, value)
+        proof layout.run_shifts(before, @cells(), Cell { tag, key, value }, @first_gap, first, gap)
         return
       }
     }
@@ -140,10 +157,24 @@ fn Slots.push_in_around(
   value: [u8; value_size],
 ) {
   require first < @count
+  proved require @is_canonical(), @knows_first_gap(), layout.entry_count(@cells()) < @count - 1
+  proved require layout.is_carried_to(@cells(), Cell { tag, key, value }, first)
+  claim @is_canonical() and @knows_first_gap()
+  claim is_permutation(@cells() + [@blank()], old @cells() + [Cell { tag, key, value }])
+  claim terminates
 
   var slot = first, carried_tag = tag, carried_key = key, carried_value = value
   while @tag_at(slot) != empty_tag {
+    spec carried = Cell { tag: carried_tag, key: carried_key, value: carried_value }
+
+    invariant slot < @count and @is_canonical() and @knows_first_gap()
+    invariant layout.is_carried_to(@cells(), carried, slot)
+    invariant is_permutation(@cells() + [carried], old @cells() + [Cell { tag, key, value }])
+    invariant layout.entry_count(@cells()) < @count - 1
+    decreases @distance(slot, @first_gap)
+
     if is_stronger(carried_tag, carried_key, @tag_at(slot), @key_at(slot)) {
+      proof layout.stronger_takes_slot(@cells(), carried, slot)
       loser = (@tag_at(slot), to_array<key_size>(@key_at(slot)), @value_at(slot))
       @write(slot, carried_tag, carried_key, carried_value)
       (carried_tag, carried_key, carried_value) = loser
@@ -152,8 +183,20 @@ fn Slots.push_in_around(
     slot = @after(slot)
   }
 
+  spec last = Cell { tag: carried_tag, key: carried_key, value: carried_value }
+  proof layout.stronger_takes_slot(@cells(), last, slot)
   @write(slot, carried_tag, carried_key, carried_value)
-  while @tag_at(@first_gap) != empty_tag { @first_gap = @after(@first_gap) }
+
+  spec filled = @cells()
+  spec gap = filled.find_where(cell => not cell.is_full()) else 0
+  prove layout.entry_count(filled) < @count
+  prove layout.is_first_gap(filled, gap)
+  while @tag_at(@first_gap) != empty_tag {
+    invariant @first_gap <= gap and @cells() == filled
+    decreases gap - @first_gap
+
+    @first_gap = @after(@first_gap)
+  }
 }
 
 // Takes an entry out, moves back those that were pushed past it, and clears the slot that's left.
@@ -346,7 +389,7 @@ inline fn Slots.copy_slot(edit self, from: Size, to: Size) {
 
 inline fn Slots.clear(edit self, slot: Size) {
   require slot < @count
-  claim @cells() == (old @cells()).with_item_at(slot, blank(key_size, value_size))
+  claim @cells() == (old @cells()).with_item_at(slot, @blank())
 
   @memory.store_le32(slot * tag_size, empty_tag)
   @entry_at(slot).fill(0)
@@ -403,7 +446,9 @@ pub spec fn Slots.others(self, key: [u8; key_size]) -> Set<[u8; key_size + value
 
 // Whether this is the one layout that the entries allow.
 pub spec fn Slots.is_canonical(self) -> Bool {
-  is_in_order(@cells()) and layout.is_clean(@cells(), blank(key_size, value_size))
+  is_in_order(@cells()) and layout.is_clean(@cells(), @blank())
 }
+
+pub spec fn Slots.blank(self) -> Cell { blank(key_size, value_size) }
 
 pub spec fn Slots.knows_first_gap(self) -> Bool { layout.is_first_gap(@cells(), @first_gap) }
