@@ -201,17 +201,29 @@ fn Slots.push_in_around(
 
 // Takes an entry out, moves back those that were pushed past it, and clears the slot that's left.
 pub inline fn Slots.pull_back(edit self, first: Size) {
+  spec removed = (old @cells())[first]
+
   require first < @count
+  proved require @is_canonical(), @knows_first_gap(), removed.is_full()
+  claim @is_canonical() and @knows_first_gap()
+  claim is_permutation(@cells() + [removed], old @cells() + [@blank()])
+  claim terminates
 
   var hole = first
   if first > @first_gap {
     for slot in first + 1..@count {
+      invariant @has_hole(slot - 1)
+      invariant is_permutation(@cells().with_item_at(slot - 1, removed), old @cells())
+
       // An empty slot's tag has the last home of all, so it ends this too.
+      proof layout.next_in_run(@cells(), @first_gap, slot)
       if @home_of(@tag_at(slot)) >= slot {
+        proof layout.hole_is_cleared(@cells(), slot - 1, @blank())
         @clear(slot - 1)
         return
       }
 
+      proof layout.hole_moves(@cells(), slot - 1, slot, removed)
       @copy_slot(from: slot, to: slot - 1)
     }
 
@@ -224,14 +236,27 @@ pub inline fn Slots.pull_back(edit self, first: Size) {
 // This works in any run. It overwrites a slot with the strongest entry that was pushed past it,
 // which is the nearest such entry. Then it does the same for the slot that that entry left.
 fn Slots.pull_back_around(edit self, first: Size) {
+  spec removed = (old @cells())[first]
+
   require first < @count
+  proved require @has_hole(first)
+  claim @is_canonical() and @knows_first_gap()
+  claim is_permutation(@cells() + [removed], old @cells() + [@blank()])
+  claim terminates
 
   var hole = first, slot = @after(first)
 
   // This can't stop at an entry that's at home. One that wrapped around the end of the table is
   // weaker than those at the start, so it may have been pushed past that entry too.
   while @tag_at(slot) != empty_tag {
+    invariant hole < @count and slot < @count and @has_hole(hole)
+    invariant slot != hole and not layout.is_between(hole, @first_gap, slot)
+    invariant layout.none_passed_until(@cells(), hole, slot)
+    invariant is_permutation(@cells().with_item_at(hole, removed), old @cells())
+    decreases @distance(slot, @first_gap)
+
     if @distance(@home_of(@tag_at(slot)), slot) >= @distance(hole, slot) {
+      proof layout.hole_moves(@cells(), hole, slot, removed)
       @copy_slot(from: slot, to: hole)
       hole = slot
     }
@@ -239,6 +264,8 @@ fn Slots.pull_back_around(edit self, first: Size) {
     slot = @after(slot)
   }
 
+  proof layout.run_ends(@cells(), hole, slot)
+  proof layout.hole_is_cleared(@cells(), hole, @blank())
   @clear(hole)
   @first_gap = min(@first_gap, hole)
 }
@@ -452,3 +479,8 @@ pub spec fn Slots.is_canonical(self) -> Bool {
 pub spec fn Slots.blank(self) -> Cell { blank(key_size, value_size) }
 
 pub spec fn Slots.knows_first_gap(self) -> Bool { layout.is_first_gap(@cells(), @first_gap) }
+
+// The state partway through a removal.
+spec fn Slots.has_hole(self, hole: Int) -> Bool {
+  layout.has_hole(@cells(), hole) and layout.is_clean(@cells(), @blank()) and @knows_first_gap()
+}
