@@ -81,3 +81,11 @@ pub spec fn is_carried_to(cells: [Cell], cell: Cell, slot: Int) -> Bool {
     and is_pushed_to(cells, cell, slot)
     and every other in cells { not other.has_key(cell.tag, cell.key) }
 }
+
+// Whether the same keys are in the same slots, and the empty slots are as they were.
+pub spec fn only_values_differ(was: [Cell], now: [Cell]) -> Bool {
+  now.size == was.size and every slot in 0..was.size {
+    now[slot].has_key(was[slot].tag, was[slot].key)
+      and (was[slot].is_full() or now[slot] == was[slot])
+  }
+}

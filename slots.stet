@@ -288,15 +288,24 @@ pub fn Slots.each<key_size, value_size, E>(
 }
 
 pub fn Slots.edit_each(edit self, change: fn([u8; key_size], edit [u8; value_size])) {
+  claim layout.only_values_differ(old @cells(), @cells()) and @first_gap == old @first_gap
+
   for first in 0..@count by 64 {
+    invariant layout.only_values_differ(old @cells(), @cells())
+
     var full = @full_slots_from(first)
+    spec var from = first
     while full != 0 {
+      invariant layout.only_values_differ(old @cells(), @cells())
+      invariant @marks_full(full, first, from)
+
       slot = first + masks.first_set_bit(full)
       @memory.prefetch(@entry_start(slot) + lookahead)
       var value = @value_at(slot)
       change(to_array(@key_at(slot)), edit value)
       @set_value(slot, value)
       full = masks.clear_first_set_bit(full)
+      spec from = slot + 1
     }
   }
 }
@@ -305,6 +314,7 @@ pub fn Slots.edit_each(edit self, change: fn([u8; key_size], edit [u8; value_siz
 simd fn Slots.full_slots_from(self, first: Size) -> u64 {
   require first < @count
   claim @count - first >= 64 or result >> (@count - first) == 0
+  claim @marks_full(result, first, from: first)
 
   if first + 64 <= @count {
     tags = @memory[first * tag_size..][..64 * tag_size]
@@ -314,6 +324,9 @@ simd fn Slots.full_slots_from(self, first: Size) -> u64 {
   var full: u64 = 0
   for k in 0..@count - first {
     invariant full >> k == 0
+    invariant every bit in 0..64 {
+      has_bit(full, bit) == (bit < k and @cells()[first + bit].is_full())
+    }
 
     full |= u64(@tag_at(first + k) != empty_tag) << k
   }
@@ -483,4 +496,13 @@ pub spec fn Slots.knows_first_gap(self) -> Bool { layout.is_first_gap(@cells(), 
 // The state partway through a removal.
 spec fn Slots.has_hole(self, hole: Int) -> Bool {
   layout.has_hole(@cells(), hole) and layout.is_clean(@cells(), @blank()) and @knows_first_gap()
+}
+
+// Whether a mask of the 64 slots that start at `first` has just the full ones, from `from` on.
+spec fn Slots.marks_full(self, mask: u64, first: Int, from: Int) -> Bool {
+  require first >= 0
+
+  every bit in 0..64 {
+    has_bit(mask, bit) == (from <= first + bit < @count and @cells()[first + bit].is_full())
+  }
 }
