@@ -1,7 +1,7 @@
 // What the slots hold, as a plain list of cells with no bytes to index. The claims are written in
 // these terms. None of this is ever built.
 
-part proofs/one_layout, proofs/probe, proofs/push_in, proofs/pull_back
+part proofs/one_layout, proofs/probe, proofs/push_in, proofs/pull_back, proofs/contents
 
 // What one slot holds.
 pub spec data Cell { tag: u32, key: List<u8>, value: List<u8> }

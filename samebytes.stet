@@ -5,6 +5,7 @@ pub module
 
 import splitmix
 import xxh
+import ./layout
 import ./slots { Slots, empty_tag, to_array }
 
 // A tag has 32 bits and picks its key's home, so a table can't use more than 2^32 slots.
@@ -19,10 +20,11 @@ pub type Table<key_size, value_size> {
   salt: u64,
   slots: Slots<key_size, value_size>,
 } where size <= capacity < slots.count
-  tested claim @size == @slots.full().size and @slots.is_canonical()
-  tested claim @slots.knows_first_gap()
-  tested claim every slot in @slots.full() {
-    @slots.tag_at(slot) == tag_of(@salt, to_array<key_size>(@slots.key_at(slot)))
+  claim @slots.count == @capacity * 4 / 3 + 1
+  claim @size == layout.entry_count(@slots.cells())
+  claim @slots.is_canonical() and @slots.knows_first_gap()
+  claim every cell in @slots.cells() {
+    if cell.is_full() { cell.tag == published_tag(@salt, cell.key) }
   }
 
 // The key is new, and the table already holds as many entries as its capacity.
@@ -92,12 +94,19 @@ pub inline fn Table.put(edit self, key: [u8; key_size], value: [u8; value_size])
   (slot, is_found) = @slots.probe(tag, key)
   if is_found {
     @slots.set_value(slot, value)
+    proof layout.values_dont_matter(old @slots.cells(), @slots.cells())
     return
   }
 
   if @size >= @capacity { fail Full {} }
 
   @slots.push_in(slot, tag, key, value)
+  proof layout.one_cell_swapped(old @slots.cells(), @slots.cells(), @slots.blank(), layout.Cell {
+    tag,
+    key,
+    value,
+  })
+
   @size += 1
 }
 
@@ -113,6 +122,12 @@ pub inline fn Table.remove(edit self, key: [u8; key_size]) -> [u8; value_size]? 
   if not is_found { return none }
   value = @slots.value_at(slot)
   @slots.pull_back(slot)
+  proof layout.one_cell_swapped(
+    old @slots.cells(),
+    @slots.cells(),
+    (old @slots.cells())[slot],
+    @slots.blank(),
+  )
   @size -= 1
   value
 }
@@ -129,11 +144,12 @@ pub fn Table.each<key_size, value_size, E>(
 // Lets change edit each value, in the order that `each` visits them.
 pub fn Table.edit_each(edit self, change: fn([u8; key_size], edit [u8; value_size])) {
   @slots.edit_each(change)
+  proof layout.values_dont_matter(old @slots.cells(), @slots.cells())
 }
 
 // The top half of the key's hash. It's stored so that moving an entry never hashes it again.
 inline fn tag_of<key_size>(salt: u64, key: [u8; key_size]) -> u32 {
-  claim result == published_tag(salt, key)
+  claim result == published_tag(salt, key) by { unfold published_tag(salt, key) }
 
   var hash = salt
   for word in 0..key_size / 8 {
@@ -167,6 +183,8 @@ inline fn word_at(key: [u8], at: Size) -> u64 {
 
 // The tag as README.md defines it.
 spec fn published_tag(salt: u64, key: [u8]) -> u32 {
+  opaque
+
   claim result != empty_tag
 
   u32(max(hash_of_words(salt, key, (key.size + 7) / 8) >> 32, 1))

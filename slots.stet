@@ -34,7 +34,12 @@ pub type Slots<key_size, value_size> {
 } where first_gap < count and memory.size == count * (tag_size + key_size + value_size)
 
 pub fn Slots.new(count: SlotCount) -> Slots<key_size, value_size> {
-  Slots { count, memory: List.filled(count * (tag_size + key_size + value_size), u8(0)) }
+  claim result.count == count and result.first_gap == 0
+  claim every cell in result.cells() { cell == result.blank() }
+
+  memory = List.filled(count * (tag_size + key_size + value_size), u8(0))
+  proof zeros_are_blank<key_size, value_size>(memory, count)
+  Slots { count, memory }
 }
 
 // Returns the first slot from the key's home that doesn't hold a stronger key, and whether the key

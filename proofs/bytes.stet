@@ -63,3 +63,14 @@ proof fn same_first_slots<key_size, value_size>(ours: [u8], theirs: [u8], count:
     cell_is_read<key_size, value_size>(theirs, count, slots - 1)
   }
 }
+
+proof fn zeros_are_blank<key_size, value_size>(memory: [u8], count: Int) {
+  spec cells = cells_in<key_size, value_size>(memory, count)
+
+  require count >= 0, memory.size == count * (tag_size + key_size + value_size)
+  require every byte in memory { byte == 0 }
+
+  claim every slot in 0..count { cells[slot] == blank(key_size, value_size) } by {
+    cell_is_read<key_size, value_size>(memory, count, slot)
+  }
+}
