@@ -73,6 +73,8 @@ pub spec fn is_first_gap(cells: [Cell], gap: Int) -> Bool {
     and every slot in 0..gap { cells[slot].is_full() }
 }
 
+pub spec fn entries(cells: [Cell]) -> [Cell] { cells.filter(cell => cell.is_full()) }
+
 pub spec fn entry_count(cells: [Cell]) -> Int { cells.count(cell => cell.is_full()) }
 
 // Whether an entry whose key isn't in the table has lost every slot from its home up to this one.

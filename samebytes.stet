@@ -3,9 +3,11 @@
 
 pub module
 
+part proofs/lookup
+
 import splitmix
 import xxh
-import ./layout
+import ./layout { Cell }
 import ./slots { Slots, empty_tag, to_array }
 
 // A tag has 32 bits and picks its key's home, so a table can't use more than 2^32 slots.
@@ -68,28 +70,32 @@ pub fn Table.checksum(self) -> u64 {
 
 pub inline fn Table.get(self, key: [u8; key_size]) -> [u8; value_size]? {
   claim never allocates
-  tested claim result == @slots.listed(key)
+  claim result == @listed(key)
 
+  proof @finds_listed(key)
   (slot, is_found) = @slots.probe(tag_of(@salt, key), key)
   if is_found { @slots.value_at(slot) } else { none }
 }
 
 pub inline fn Table.has(self, key: [u8; key_size]) -> Bool {
   claim never allocates
+  claim result == (@listed(key) is not none)
 
+  proof @finds_listed(key)
   @slots.probe(tag_of(@salt, key), key).1
 }
 
 // Adds an entry, or replaces the value of a key that's already there, which needs no room.
 pub inline fn Table.put(edit self, key: [u8; key_size], value: [u8; value_size]) fails Full {
   claim never allocates
-  claim fails == (not (old self).has(key) and old @size == @capacity)
+  claim fails == ((old self).listed(key) is none and old @size == @capacity)
   claim if fails { identical(self, old self) }
   claim @capacity == old @capacity
-  claim @size == old @size + Int(succeeds and not (old self).has(key))
-  tested claim if succeeds { @slots.listed(key) == value }
-  tested claim @slots.others(key) == (old @slots).others(key)
+  claim @size == old @size + Int(succeeds and (old self).listed(key) is none)
+  claim if succeeds { @listed(key) == value } by { @finds_listed(key) }
+  claim @agrees_except(key, old self) by { @only_one_key_changed(key, old self) }
 
+  proof @finds_listed(key)
   tag = tag_of(@salt, key)
   (slot, is_found) = @slots.probe(tag, key)
   if is_found {
@@ -101,7 +107,7 @@ pub inline fn Table.put(edit self, key: [u8; key_size], value: [u8; value_size])
   if @size >= @capacity { fail Full {} }
 
   @slots.push_in(slot, tag, key, value)
-  proof layout.one_cell_swapped(old @slots.cells(), @slots.cells(), @slots.blank(), layout.Cell {
+  proof layout.one_cell_swapped(old @slots.cells(), @slots.cells(), @slots.blank(), Cell {
     tag,
     key,
     value,
@@ -115,9 +121,11 @@ pub inline fn Table.remove(edit self, key: [u8; key_size]) -> [u8; value_size]? 
   claim never allocates
   claim if result is none { identical(self, old self) } else { @size == old @size - 1 }
   claim @capacity == old @capacity
-  tested claim result == (old @slots).listed(key) and @slots.listed(key) is none
-  tested claim @slots.others(key) == (old @slots).others(key)
+  claim result == (old self).listed(key)
+  claim @listed(key) is none by { @finds_listed(key) }
+  claim @agrees_except(key, old self) by { @only_one_key_changed(key, old self) }
 
+  proof @finds_listed(key)
   (slot, is_found) = @slots.probe(tag_of(@salt, key), key)
   if not is_found { return none }
   value = @slots.value_at(slot)
@@ -179,6 +187,26 @@ inline fn word_at(key: [u8], at: Size) -> u64 {
   }
 
   u64(low) | (u64(high) << 32)
+}
+
+// The table's claims are written in terms of these definitions, which are never built.
+
+// The table as a plain list.
+internal spec fn Table.entries(self) -> [Cell] { layout.entries(@slots.cells()) }
+
+// The value that a search of that list finds, with no hashing.
+internal spec fn Table.listed(self, key: [u8]) -> [u8]? {
+  opaque
+
+  entry = try @entries().first_where(entry => entry.key == key)
+  entry.value
+}
+
+// Whether every other key has the same value in both tables, or is in neither.
+internal spec fn Table.agrees_except(self, key: [u8], other: Table<key_size, value_size>) -> Bool {
+  every each_key: [u8; key_size] {
+    each_key == key or @listed(each_key) == other.listed(each_key)
+  }
 }
 
 // The tag as README.md defines it.

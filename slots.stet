@@ -474,21 +474,6 @@ spec fn cell_in<key_size, value_size>(memory: [u8], count: Int, slot: Int) -> Ce
   }
 }
 
-pub spec fn Slots.full(self) -> [Int] {
-  range_list(0, @count).filter(slot => @tag_at(slot) != empty_tag)
-}
-
-// The value that a search of every slot finds.
-pub spec fn Slots.listed(self, key: [u8; key_size]) -> [u8; value_size]? {
-  @value_at(try @full().first_where(slot => @key_at(slot) == key))
-}
-
-// The entries that have any other key.
-pub spec fn Slots.others(self, key: [u8; key_size]) -> Set<[u8; key_size + value_size]> {
-  slots = @full().filter(slot => @key_at(slot) != key)
-  Set.of(slots.map(slot => to_array<key_size + value_size>(@entry_at(slot))))
-}
-
 // Whether this is the one layout that the entries allow.
 pub spec fn Slots.is_canonical(self) -> Bool {
   is_in_order(@cells()) and layout.is_clean(@cells(), @blank())

@@ -1,0 +1,41 @@
+// Why a search of the plain list finds the same entry that a probe does.
+part of samebytes
+
+// A key has just one tag, so only one cell has it.
+proof fn Table.finds_listed(self, key: [u8]) {
+  spec cells = @slots.cells()
+  spec tag = published_tag(@salt, key)
+
+  claim every slot in 0..cells.size {
+    if cells[slot].has_key(tag, key) { @listed(key) == cells[slot].value }
+  }
+
+  claim (@listed(key) is not none) == any cell in cells { cell.has_key(tag, key) }
+
+  unfold @listed(key)
+  if @entries().first_where(entry => entry.key == key) is some(entry) {
+    found = cells.find(entry) else 0
+    prove cells[found] == entry and entry.has_key(tag, key)
+    prove every slot in 0..cells.size { slot == found or not cells[slot].has_key(tag, key) } by {
+      layout.no_key_twice(cells, slot, found)
+    }
+  }
+}
+
+proof fn Table.only_one_key_changed(self, key: [u8], was: Table<key_size, value_size>) {
+  require @salt == was.salt
+  require every cell in @slots.cells() {
+    not cell.is_full() or cell.key == key or was.slots.cells().has(cell)
+  }
+
+  require every cell in was.slots.cells() {
+    not cell.is_full() or cell.key == key or @slots.cells().has(cell)
+  }
+
+  claim @agrees_except(key, was)
+
+  prove every other: [u8; key_size] { other == key or @listed(other) == was.listed(other) } by {
+    @finds_listed(other)
+    was.finds_listed(other)
+  }
+}
