@@ -1,6 +1,65 @@
 // This file is only here for its proofs, and the package's users can't import it. A generic
 // function's claims are checked at the sizes that something calls it with.
-import ./samebytes { Table }
+import ./samebytes { Capacity, Table }
+
+pub type Change<key_size, value_size> =
+  | put([u8; key_size], [u8; value_size])
+  | remove([u8; key_size])
+
+// What a table should hold after some changes, worked out with no slots or hashing.
+spec fn contents_after<key_size, value_size>(
+  capacity: Int,
+  changes: [Change<key_size, value_size>],
+) -> SpecMap<[u8; key_size], [u8; value_size]> {
+  last = changes.last() else return SpecMap()
+  before = contents_after(capacity, changes[..changes.size - 1])
+  match last {
+    :put(key, value) if before.has(key) or before.size() < capacity => before.with_entry(key, value)
+    :put(_, _) => before
+    :remove(key) => before.without(key)
+  }
+}
+
+// No unit is lost, doubled or brought back, whatever the history.
+fn replay<key_size, value_size>(
+  capacity: Capacity,
+  seed: u64,
+  changes: [Change<key_size, value_size>],
+) -> Table<key_size, value_size> {
+  spec contents = contents_after(capacity, changes)
+
+  claim result.was_made_with(capacity, seed) and result.size == contents.size()
+  claim every key: [u8; key_size] { result.listed(key) == contents.get(key) }
+
+  var units = Table<key_size, value_size>.new(capacity, seed)
+  for done, change in changes {
+    spec so_far = contents_after(capacity, changes[..done])
+
+    invariant units.was_made_with(capacity, seed) and units.size == so_far.size()
+    invariant every key: [u8; key_size] { units.listed(key) == so_far.get(key) }
+
+    match change {
+      :put(key, value) => units.put(key, value) catch _ {}
+      :remove(key) => _ = units.remove(key)
+    }
+  }
+
+  units
+}
+
+// Two peers have the same bytes exactly when their histories leave them with the same units.
+fn peers_agree<key_size, value_size>(
+  capacity: Capacity,
+  seed: u64,
+  ours: [Change<key_size, value_size>],
+  theirs: [Change<key_size, value_size>],
+) -> Bool {
+  claim result == (contents_after(capacity, ours) == contents_after(capacity, theirs))
+
+  (we, they) = (replay(capacity, seed, ours), replay(capacity, seed, theirs))
+  proof we.same_contents_same_bytes(they)
+  we.bytes() == they.bytes()
+}
 
 // `each` and `edit_each` don't make this claim themselves, since it would forbid their callers'
 // closures to allocate.
@@ -18,22 +77,25 @@ fn use_every_call<key_size, value_size>(
   _ = units.remove(key)
 }
 
-pub fn use_a_set(key: [u8; 4]) {
-  var units = Table<4, 0>.new(100)
-  use_every_call(edit units, key, [])
+fn check_at_sizes<key_size, value_size>(
+  edit units: Table<key_size, value_size>,
+  key: [u8; key_size],
+  value: [u8; value_size],
+) {
+  use_every_call(edit units, key, value)
+  _ = peers_agree<key_size, value_size>(100, 0, [], [])
 }
 
-pub fn use_whole_words(key: [u8; 8], value: [u8; 16]) {
-  var units = Table<8, 16>.new(100)
-  use_every_call(edit units, key, value)
+pub fn check_a_set(edit units: Table<4, 0>, key: [u8; 4]) { check_at_sizes(edit units, key, []) }
+
+pub fn check_whole_words(edit units: Table<8, 16>, key: [u8; 8], value: [u8; 16]) {
+  check_at_sizes(edit units, key, value)
 }
 
-pub fn use_odd_sizes(key: [u8; 19], value: [u8; 5]) {
-  var units = Table<19, 5>.new(100)
-  use_every_call(edit units, key, value)
+pub fn check_odd_sizes(edit units: Table<19, 5>, key: [u8; 19], value: [u8; 5]) {
+  check_at_sizes(edit units, key, value)
 }
 
-pub fn use_long_keys(key: [u8; 35], value: [u8; 2]) {
-  var units = Table<35, 2>.new(100)
-  use_every_call(edit units, key, value)
+pub fn check_long_keys(edit units: Table<35, 2>, key: [u8; 35], value: [u8; 2]) {
+  check_at_sizes(edit units, key, value)
 }

@@ -28,6 +28,7 @@ pub type Table<key_size, value_size> {
   claim every cell in @slots.cells() {
     if cell.is_full() { cell.tag == published_tag(@salt, cell.key) }
   }
+  claim every method { @has_setup_of(old self) }
 
 // The key is new, and the table already holds as many entries as its capacity.
 pub data Full {}
@@ -39,6 +40,8 @@ Full is Shown {
 // Makes an empty table. The seed chooses the hash function, so all peers need the same one.
 pub fn Table.new(capacity: Capacity, seed: u64 = 0) -> Table<key_size, value_size> {
   claim result.capacity == capacity and result.size == 0
+  claim result.was_made_with(capacity, seed)
+  claim every key: [u8; key_size] { result.listed(key) is none } by { result.finds_listed(key) }
 
   // A full table is under three quarters loaded. There's always an empty slot to end a probe.
   slot_count = capacity + capacity / 3 + 1
@@ -189,6 +192,29 @@ inline fn word_at(key: [u8], at: Size) -> u64 {
   u64(low) | (u64(high) << 32)
 }
 
+// The package's main promise. It holds for any two tables, however they came about.
+internal proof fn Table.same_contents_same_bytes(self, other: Table<key_size, value_size>) {
+  spec same_contents = every key: [u8; key_size] { @listed(key) == other.listed(key) }
+
+  require @has_setup_of(other)
+
+  claim (@bytes() == other.bytes()) == same_contents
+  claim if same_contents {
+    @entries() == other.entries() and @checksum() == other.checksum()
+  }
+
+  @slots.same_cells_same_bytes(other.slots)
+  if same_contents {
+    @is_within(other)
+    other.is_within(self)
+    layout.only_one_layout(@slots.cells(), other.slots.cells(), @slots.blank())
+  } else {
+    prove if @slots.cells() == other.slots.cells() { same_contents } by {
+      @same_cells_same_list(other)
+    }
+  }
+}
+
 // The table's claims are written in terms of these definitions, which are never built.
 
 // The table as a plain list.
@@ -207,6 +233,15 @@ internal spec fn Table.agrees_except(self, key: [u8], other: Table<key_size, val
   every each_key: [u8; key_size] {
     each_key == key or @listed(each_key) == other.listed(each_key)
   }
+}
+
+internal spec fn Table.was_made_with(self, capacity: Int, seed: u64) -> Bool {
+  @capacity == capacity and @salt == splitmix.mix(seed) ^ splitmix.mix(~u64(@capacity))
+}
+
+// Whether two tables have the same capacity and hash function.
+internal spec fn Table.has_setup_of(self, other: Table<key_size, value_size>) -> Bool {
+  @capacity == other.capacity and @salt == other.salt
 }
 
 // The tag as README.md defines it.

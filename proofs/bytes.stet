@@ -74,3 +74,10 @@ proof fn zeros_are_blank<key_size, value_size>(memory: [u8], count: Int) {
     cell_is_read<key_size, value_size>(memory, count, slot)
   }
 }
+
+pub proof fn Slots.key_has_its_size(self, slot: Int) {
+  require 0 <= slot < @count
+  claim @cells()[slot].key.size == key_size
+
+  cell_is_read<key_size, value_size>(@memory, @count, slot)
+}

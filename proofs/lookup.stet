@@ -39,3 +39,29 @@ proof fn Table.only_one_key_changed(self, key: [u8], was: Table<key_size, value_
     was.finds_listed(other)
   }
 }
+
+proof fn Table.is_within(self, other: Table<key_size, value_size>) {
+  spec cells = @slots.cells()
+
+  require @salt == other.salt, every key: [u8; key_size] { @listed(key) == other.listed(key) }
+
+  claim layout.is_within(cells, other.slots.cells())
+
+  prove every slot in 0..cells.size {
+    if cells[slot].is_full() { other.slots.cells().has(cells[slot]) }
+  } by {
+    @slots.key_has_its_size(slot)
+    key: [u8; key_size] = to_array<key_size>(cells[slot].key)
+    prove key == cells[slot].key and @listed(key) == other.listed(key)
+    @finds_listed(key)
+    other.finds_listed(key)
+  }
+}
+
+proof fn Table.same_cells_same_list(self, other: Table<key_size, value_size>) {
+  require @slots.cells() == other.slots.cells()
+  claim every key: [u8; key_size] { @listed(key) == other.listed(key) } by {
+    unfold @listed(key)
+    unfold other.listed(key)
+  }
+}
