@@ -91,3 +91,12 @@ pub spec fn only_values_differ(was: [Cell], now: [Cell]) -> Bool {
       and (was[slot].is_full() or now[slot] == was[slot])
   }
 }
+
+pub spec fn entries_before(cells: [Cell], slot: Int) -> Int {
+  entry_count(cells[..max(0, min(slot, cells.size))])
+}
+
+// Whether the list of entries has this key and value at this position.
+pub spec fn is_entry(cells: [Cell], position: Int, key: [u8], value: [u8]) -> Bool {
+  entries(cells).get(position) is some(entry) and entry.key == key and entry.value == value
+}

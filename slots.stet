@@ -6,7 +6,7 @@
 //
 // The caller has to keep at least one slot empty, since that's what ends each loop here.
 
-part proofs/bytes
+part proofs/bytes, proofs/scan
 
 import masks
 import ./layout { Cell, blank, is_in_order, is_place_for, is_pushed_to, sought }
@@ -281,14 +281,30 @@ pub fn Slots.each<key_size, value_size, E>(
   self,
   visit: fn([u8; key_size], [u8; value_size]) fails E,
 ) fails E {
+  claim before call_visit(key, value, _) {
+    layout.is_entry(@cells(), call_visit.calls.size, key, value)
+  } except [visit]
+
+  claim if succeeds { call_visit.calls.size == layout.entry_count(@cells()) } except [visit]
+
   for first in 0..@count by 64 {
+    invariant call_visit.calls.size == layout.entries_before(@cells(), first)
+
     var full = @full_slots_from(first)
+    spec var from = first
     while full != 0 {
+      invariant first <= from <= first + 64 and @marks_full(full, first, from)
+      invariant call_visit.calls.size == layout.entries_before(@cells(), from)
+
       slot = first + masks.first_set_bit(full)
+      proof @lowest_bit_is_next(full, first, from)
       @memory.prefetch(@entry_start(slot) + lookahead)
-      visit(to_array(@key_at(slot)), @value_at(slot))
+      call_visit(@key_at(slot), @value_at(slot), visit)
       full = masks.clear_first_set_bit(full)
+      spec from = slot + 1
     }
+
+    proof @no_bits_no_entries(first, from)
   }
 }
 
@@ -313,6 +329,15 @@ pub fn Slots.edit_each(edit self, change: fn([u8; key_size], edit [u8; value_siz
       spec from = slot + 1
     }
   }
+}
+
+// A claim can't name the calls of a closure, but it can name this function's.
+inline fn call_visit<key_size, value_size, E>(
+  key: [u8],
+  value: [u8],
+  visit: fn([u8; key_size], [u8; value_size]) fails E,
+) fails E {
+  visit(to_array(key), to_array(value))
 }
 
 // A bit for each of the next 64 slots, which is set if it's full.
@@ -486,13 +511,4 @@ pub spec fn Slots.knows_first_gap(self) -> Bool { layout.is_first_gap(@cells(), 
 // The state partway through a removal.
 spec fn Slots.has_hole(self, hole: Int) -> Bool {
   layout.has_hole(@cells(), hole) and layout.is_clean(@cells(), @blank()) and @knows_first_gap()
-}
-
-// Whether a mask of the 64 slots that start at `first` has just the full ones, from `from` on.
-spec fn Slots.marks_full(self, mask: u64, first: Int, from: Int) -> Bool {
-  require first >= 0
-
-  every bit in 0..64 {
-    has_bit(mask, bit) == (from <= first + bit < @count and @cells()[first + bit].is_full())
-  }
 }

@@ -13,3 +13,17 @@ pub proof fn values_dont_matter(was: [Cell], now: [Cell]) {
   require only_values_differ(was, now), is_in_order(was)
   claim is_in_order(now) and entry_count(now) == entry_count(was)
 }
+
+pub proof fn gaps_add_nothing(cells: [Cell], from: Int, to: Int) {
+  require 0 <= from <= to, every slot in from..min(to, cells.size) { not cells[slot].is_full() }
+  claim entries_before(cells, to) == entries_before(cells, from)
+}
+
+pub proof fn entry_is_next(cells: [Cell], slot: Int) {
+  require 0 <= slot < cells.size, cells[slot].is_full()
+  claim entries_before(cells, slot + 1) == entries_before(cells, slot) + 1
+  claim entries(cells).get(entries_before(cells, slot)) == cells[slot]
+
+  prove cells == cells[..slot] + [cells[slot]] + cells[slot + 1..]
+  prove entries(cells) == entries(cells[..slot]) + [cells[slot]] + entries(cells[slot + 1..])
+}

@@ -1,0 +1,39 @@
+// Why taking the bits of each mask in turn reaches every entry once.
+part of slots
+
+// Whether a mask of the 64 slots that start at `first` has just the full ones, from `from` on.
+spec fn Slots.marks_full(self, mask: u64, first: Int, from: Int) -> Bool {
+  require first >= 0
+
+  every bit in 0..64 {
+    has_bit(mask, bit) == (from <= first + bit < @count and @cells()[first + bit].is_full())
+  }
+}
+
+proof fn Slots.lowest_bit_is_next(self, mask: u64, first: Int, from: Int) {
+  spec slot = first + masks.first_set_bit(mask)
+
+  require 0 <= first <= from, mask != 0, @marks_full(mask, first, from)
+
+  claim from <= slot < @count and @cells()[slot].is_full()
+  claim layout.entries_before(@cells(), slot + 1) == layout.entries_before(@cells(), from) + 1
+  claim layout.entries(@cells()).get(layout.entries_before(@cells(), from)) == @cells()[slot]
+
+  prove every at in from..slot { not @cells()[at].is_full() } by {
+    prove not has_bit(mask, at - first)
+  }
+
+  layout.gaps_add_nothing(@cells(), from, slot)
+  layout.entry_is_next(@cells(), slot)
+}
+
+proof fn Slots.no_bits_no_entries(self, first: Int, from: Int) {
+  require 0 <= first <= from <= first + 64, @marks_full(0, first, from)
+  claim layout.entries_before(@cells(), first + 64) == layout.entries_before(@cells(), from)
+
+  prove every at in from..min(first + 64, @count) { not @cells()[at].is_full() } by {
+    prove not has_bit(0, at - first)
+  }
+
+  layout.gaps_add_nothing(@cells(), from, first + 64)
+}
