@@ -92,6 +92,11 @@ pub spec fn only_values_differ(was: [Cell], now: [Cell]) -> Bool {
   }
 }
 
+// Whether the values before `end` are all that has changed.
+pub spec fn edited_before(was: [Cell], now: [Cell], end: Int) -> Bool {
+  only_values_differ(was, now) and every slot in max(end, 0)..was.size { now[slot] == was[slot] }
+}
+
 pub spec fn entries_before(cells: [Cell], slot: Int) -> Int {
   entry_count(cells[..max(0, min(slot, cells.size))])
 }

@@ -149,11 +149,27 @@ pub fn Table.each<key_size, value_size, E>(
   self,
   visit: fn([u8; key_size], [u8; value_size]) fails E,
 ) fails E {
+  claim before slots.call_visit(key, value, _) {
+    layout.is_entry(@slots.cells(), slots.call_visit.calls.size, key, value)
+  } except [visit]
+
+  claim if succeeds { slots.call_visit.calls.size == @size } except [visit]
+
   @slots.each(visit)
 }
 
 // Lets change edit each value, in the order that `each` visits them.
 pub fn Table.edit_each(edit self, change: fn([u8; key_size], edit [u8; value_size])) {
+  spec was = old @slots.cells()
+
+  claim layout.only_values_differ(was, @slots.cells()) and @size == old @size
+  claim before slots.call_change(key, value, _) {
+    layout.is_entry(was, slots.call_change.calls.size, key, value)
+  } except [change]
+
+  claim slots.call_change.calls.size == @size except [change]
+  claim slots.keeps_edits(@slots.cells(), @slots.count) except [change]
+
   @slots.edit_each(change)
   proof layout.values_dont_matter(old @slots.cells(), @slots.cells())
 }

@@ -293,45 +293,58 @@ pub fn Slots.each<key_size, value_size, E>(
     var full = @full_slots_from(first)
     spec var from = first
     while full != 0 {
-      invariant first <= from <= first + 64 and @marks_full(full, first, from)
+      invariant first <= from <= first + 64 and marks_full(@cells(), full, first, from)
       invariant call_visit.calls.size == layout.entries_before(@cells(), from)
 
       slot = first + masks.first_set_bit(full)
-      proof @lowest_bit_is_next(full, first, from)
+      proof lowest_bit_is_next(@cells(), full, first, from)
       @memory.prefetch(@entry_start(slot) + lookahead)
       call_visit(@key_at(slot), @value_at(slot), visit)
       full = masks.clear_first_set_bit(full)
       spec from = slot + 1
     }
 
-    proof @no_bits_no_entries(first, from)
+    proof no_bits_no_entries(@cells(), first, from)
   }
 }
 
 pub fn Slots.edit_each(edit self, change: fn([u8; key_size], edit [u8; value_size])) {
-  claim layout.only_values_differ(old @cells(), @cells()) and @first_gap == old @first_gap
+  spec was = old @cells()
+
+  claim layout.only_values_differ(was, @cells()) and @first_gap == old @first_gap
+  claim before call_change(key, value, _) {
+    layout.is_entry(was, call_change.calls.size, key, value)
+  } except [change]
+
+  claim call_change.calls.size == layout.entry_count(was) except [change]
+  claim keeps_edits(@cells(), @count) except [change]
 
   for first in 0..@count by 64 {
-    invariant layout.only_values_differ(old @cells(), @cells())
+    invariant layout.edited_before(was, @cells(), first) and keeps_edits(@cells(), first)
+    invariant call_change.calls.size == layout.entries_before(was, first)
 
     var full = @full_slots_from(first)
     spec var from = first
     while full != 0 {
-      invariant layout.only_values_differ(old @cells(), @cells())
-      invariant @marks_full(full, first, from)
+      invariant first <= from <= first + 64 and marks_full(was, full, first, from)
+      invariant layout.edited_before(was, @cells(), from) and keeps_edits(@cells(), from)
+      invariant call_change.calls.size == layout.entries_before(was, from)
 
       slot = first + masks.first_set_bit(full)
+      proof lowest_bit_is_next(was, full, first, from)
       @memory.prefetch(@entry_start(slot) + lookahead)
       var value = @value_at(slot)
-      change(to_array(@key_at(slot)), edit value)
+      call_change(@key_at(slot), edit value, change)
       @set_value(slot, value)
       full = masks.clear_first_set_bit(full)
       spec from = slot + 1
     }
+
+    proof no_bits_no_entries(was, first, from)
   }
 }
 
-// A claim can't name the calls of a closure, but it can name this function's.
+// A claim can't name the calls of a closure, but it can name those of these two functions.
 inline fn call_visit<key_size, value_size, E>(
   key: [u8],
   value: [u8],
@@ -340,11 +353,21 @@ inline fn call_visit<key_size, value_size, E>(
   visit(to_array(key), to_array(value))
 }
 
+inline fn call_change<key_size, value_size>(
+  key: [u8],
+  edit value: [u8],
+  change: fn([u8; key_size], edit [u8; value_size]),
+) {
+  var edited = to_array<value_size>(value)
+  change(to_array(key), edit edited)
+  value.copy_from(edited)
+}
+
 // A bit for each of the next 64 slots, which is set if it's full.
 simd fn Slots.full_slots_from(self, first: Size) -> u64 {
   require first < @count
   claim @count - first >= 64 or result >> (@count - first) == 0
-  claim @marks_full(result, first, from: first)
+  claim marks_full(@cells(), result, first, from: first)
 
   if first + 64 <= @count {
     tags = @memory[first * tag_size..][..64 * tag_size]
@@ -511,4 +534,13 @@ pub spec fn Slots.knows_first_gap(self) -> Bool { layout.is_first_gap(@cells(), 
 // The state partway through a removal.
 spec fn Slots.has_hole(self, hole: Int) -> Bool {
   layout.has_hole(@cells(), hole) and layout.is_clean(@cells(), @blank()) and @knows_first_gap()
+}
+
+// Whether each value that the closure left is now under its key, in a slot before `end`.
+pub spec fn keeps_edits(cells: [Cell], end: Int) -> Bool {
+  every call_change(key, value, _) returned _ {
+    any slot in 0..min(end, cells.size) {
+      cells[slot].is_full() and cells[slot].key == key and cells[slot].value == value
+    }
+  }
 }

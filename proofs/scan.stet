@@ -2,38 +2,38 @@
 part of slots
 
 // Whether a mask of the 64 slots that start at `first` has just the full ones, from `from` on.
-spec fn Slots.marks_full(self, mask: u64, first: Int, from: Int) -> Bool {
+spec fn marks_full(cells: [Cell], mask: u64, first: Int, from: Int) -> Bool {
   require first >= 0
 
   every bit in 0..64 {
-    has_bit(mask, bit) == (from <= first + bit < @count and @cells()[first + bit].is_full())
+    has_bit(mask, bit) == (from <= first + bit < cells.size and cells[first + bit].is_full())
   }
 }
 
-proof fn Slots.lowest_bit_is_next(self, mask: u64, first: Int, from: Int) {
+proof fn lowest_bit_is_next(cells: [Cell], mask: u64, first: Int, from: Int) {
   spec slot = first + masks.first_set_bit(mask)
 
-  require 0 <= first <= from, mask != 0, @marks_full(mask, first, from)
+  require 0 <= first <= from, mask != 0, marks_full(cells, mask, first, from)
 
-  claim from <= slot < @count and @cells()[slot].is_full()
-  claim layout.entries_before(@cells(), slot + 1) == layout.entries_before(@cells(), from) + 1
-  claim layout.entries(@cells()).get(layout.entries_before(@cells(), from)) == @cells()[slot]
+  claim from <= slot < cells.size and cells[slot].is_full()
+  claim layout.entries_before(cells, slot + 1) == layout.entries_before(cells, from) + 1
+  claim layout.entries(cells).get(layout.entries_before(cells, from)) == cells[slot]
 
-  prove every at in from..slot { not @cells()[at].is_full() } by {
+  prove every at in from..slot { not cells[at].is_full() } by {
     prove not has_bit(mask, at - first)
   }
 
-  layout.gaps_add_nothing(@cells(), from, slot)
-  layout.entry_is_next(@cells(), slot)
+  layout.gaps_add_nothing(cells, from, slot)
+  layout.entry_is_next(cells, slot)
 }
 
-proof fn Slots.no_bits_no_entries(self, first: Int, from: Int) {
-  require 0 <= first <= from <= first + 64, @marks_full(0, first, from)
-  claim layout.entries_before(@cells(), first + 64) == layout.entries_before(@cells(), from)
+proof fn no_bits_no_entries(cells: [Cell], first: Int, from: Int) {
+  require 0 <= first <= from <= first + 64, marks_full(cells, 0, first, from)
+  claim layout.entries_before(cells, first + 64) == layout.entries_before(cells, from)
 
-  prove every at in from..min(first + 64, @count) { not @cells()[at].is_full() } by {
+  prove every at in from..min(first + 64, cells.size) { not cells[at].is_full() } by {
     prove not has_bit(0, at - first)
   }
 
-  layout.gaps_add_nothing(@cells(), from, first + 64)
+  layout.gaps_add_nothing(cells, from, first + 64)
 }
