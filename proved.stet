@@ -61,14 +61,16 @@ fn peers_agree<key_size, value_size>(
   we.bytes() == they.bytes()
 }
 
-// `each` and `edit_each` don't make this claim themselves, since it would forbid their callers'
-// closures to allocate.
+// `each` and `edit_each` don't make these claims themselves, since their callers' closures would
+// then have to keep them too.
 fn use_every_call<key_size, value_size>(
   edit units: Table<key_size, value_size>,
   key: [u8; key_size],
   value: [u8; value_size],
 ) {
   claim never allocates
+  claim never panics
+  claim terminates
 
   units.put(key, value)
   units.edit_each((_, edit each_value) => each_value = value)

@@ -39,6 +39,8 @@ Full is Shown {
 
 // Makes an empty table. The seed chooses the hash function, so all peers need the same one.
 pub fn Table.new(capacity: Capacity, seed: u64 = 0) -> Table<key_size, value_size> {
+  claim never panics
+  claim terminates
   claim result.capacity == capacity and result.size == 0
   claim result.was_made_with(capacity, seed)
   claim every key: [u8; key_size] { result.listed(key) is none } by { result.finds_listed(key) }
@@ -59,6 +61,8 @@ pub fn Table.new(capacity: Capacity, seed: u64 = 0) -> Table<key_size, value_siz
 // the same bytes exactly when they have the same entries.
 pub fn Table.bytes(self) -> [u8] {
   claim never allocates
+  claim never panics
+  claim terminates
 
   @slots.memory
 }
@@ -66,6 +70,8 @@ pub fn Table.bytes(self) -> [u8] {
 // The XXH64 hash of the bytes, for peers to exchange in their place.
 pub fn Table.checksum(self) -> u64 {
   claim never allocates
+  claim never panics
+  claim terminates
   claim result == xxh.xxh64(@bytes(), seed: 0)
 
   xxh.xxh64(@slots.memory)
@@ -73,6 +79,8 @@ pub fn Table.checksum(self) -> u64 {
 
 pub inline fn Table.get(self, key: [u8; key_size]) -> [u8; value_size]? {
   claim never allocates
+  claim never panics
+  claim terminates
   claim result == @listed(key)
 
   proof @finds_listed(key)
@@ -82,6 +90,8 @@ pub inline fn Table.get(self, key: [u8; key_size]) -> [u8; value_size]? {
 
 pub inline fn Table.has(self, key: [u8; key_size]) -> Bool {
   claim never allocates
+  claim never panics
+  claim terminates
   claim result == (@listed(key) is not none)
 
   proof @finds_listed(key)
@@ -91,6 +101,8 @@ pub inline fn Table.has(self, key: [u8; key_size]) -> Bool {
 // Adds an entry, or replaces the value of a key that's already there, which needs no room.
 pub inline fn Table.put(edit self, key: [u8; key_size], value: [u8; value_size]) fails Full {
   claim never allocates
+  claim never panics
+  claim terminates
   claim fails == ((old self).listed(key) is none and old @size == @capacity)
   claim if fails { identical(self, old self) }
   claim @capacity == old @capacity
@@ -122,6 +134,8 @@ pub inline fn Table.put(edit self, key: [u8; key_size], value: [u8; value_size])
 // Takes an entry out and returns its value, or returns none if the key isn't there.
 pub inline fn Table.remove(edit self, key: [u8; key_size]) -> [u8; value_size]? {
   claim never allocates
+  claim never panics
+  claim terminates
   claim if result is none { identical(self, old self) } else { @size == old @size - 1 }
   claim @capacity == old @capacity
   claim result == (old self).listed(key)

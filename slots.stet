@@ -5,6 +5,9 @@
 // that you get by placing the keys from strongest to weakest, each in the first free slot.
 //
 // The caller has to keep at least one slot empty, since that's what ends each loop here.
+//
+// A call with a `proved require` is `internal`. If it were `pub`, every program that uses the
+// package would have to repeat these proofs.
 
 part proofs/bytes, proofs/scan
 
@@ -44,7 +47,7 @@ pub fn Slots.new(count: SlotCount) -> Slots<key_size, value_size> {
 
 // Returns the first slot from the key's home that doesn't hold a stronger key, and whether the key
 // is there. If it isn't, it's nowhere, and that's the slot where it belongs.
-pub inline fn Slots.probe(self, tag: u32, key: [u8; key_size]) -> (Size, Bool) {
+internal inline fn Slots.probe(self, tag: u32, key: [u8; key_size]) -> (Size, Bool) {
   proved require @is_canonical(), @knows_first_gap(), tag != empty_tag
   claim is_place_for(@cells(), sought(tag, key), result.0)
   claim result.1 == @cells()[result.0].has_key(tag, key)
@@ -113,7 +116,7 @@ inline fn first_in_window(mask: u32) -> Size {
 }
 
 // Puts an entry in the slot where it belongs, and moves the weaker ones along to make room.
-pub inline fn Slots.push_in(
+internal inline fn Slots.push_in(
   edit self,
   first: Size,
   tag: u32,
@@ -205,7 +208,7 @@ fn Slots.push_in_around(
 }
 
 // Takes an entry out, moves back those that were pushed past it, and clears the slot that's left.
-pub inline fn Slots.pull_back(edit self, first: Size) {
+internal inline fn Slots.pull_back(edit self, first: Size) {
   spec removed = (old @cells())[first]
 
   require first < @count

@@ -1,7 +1,8 @@
-// A program that mustn't panic can use every call but `remove`, which keeps a guard on the size.
-// `stet prove` rejects this one if any other call gains a guard that can't be proved.
+// A program that mustn't panic or hang can use every call. `stet prove` rejects this one if a call
+// gains a guard that can't be proved, or a loop that may not end.
 
 must not panic
+must terminate
 
 import samebytes { Table }
 
@@ -12,6 +13,7 @@ pub fn use_calls(edit units: Table<8, 16>, key: [u8; 8], value: [u8; 16]) {
   units.each((_, each_value) => parity ^= each_value[0])
   Console.print("{units.has(key)} {units.get(key) is none} {parity}")
   Console.print("{units.bytes().size} {units.checksum()}")
+  Console.print("{units.remove(key) is none}")
 }
 
 fn main() {
