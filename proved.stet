@@ -101,3 +101,11 @@ pub fn check_odd_sizes(edit units: Table<19, 5>, key: [u8; 19], value: [u8; 5]) 
 pub fn check_long_keys(edit units: Table<35, 2>, key: [u8; 35], value: [u8; 2]) {
   check_at_sizes(edit units, key, value)
 }
+
+pub fn check_empty_keys(edit units: Table<0, 3>, value: [u8; 3]) {
+  check_at_sizes(edit units, [], value)
+}
+
+pub fn check_large_entries(edit units: Table<100, 1000>, key: [u8; 100], value: [u8; 1000]) {
+  check_at_sizes(edit units, key, value)
+}

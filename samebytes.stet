@@ -153,6 +153,7 @@ pub inline fn Table.remove(edit self, key: [u8; key_size]) -> [u8; value_size]? 
     (old @slots.cells())[slot],
     @slots.blank(),
   )
+  proof layout.key_is_gone(old @slots.cells(), @slots.cells(), slot, @slots.blank())
   @size -= 1
   value
 }

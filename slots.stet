@@ -353,6 +353,8 @@ inline fn call_visit<key_size, value_size, E>(
   value: [u8],
   visit: fn([u8; key_size], [u8; value_size]) fails E,
 ) fails E {
+  require key.size == key_size, value.size == value_size
+
   visit(to_array(key), to_array(value))
 }
 
@@ -361,6 +363,8 @@ inline fn call_change<key_size, value_size>(
   edit value: [u8],
   change: fn([u8; key_size], edit [u8; value_size]),
 ) {
+  require key.size == key_size, value.size == value_size
+
   var edited = to_array<value_size>(value)
   change(to_array(key), edit edited)
   value.copy_from(edited)
@@ -493,6 +497,7 @@ inline fn Slots.clear(edit self, slot: Size) {
 }
 
 pub inline fn to_array<size>(bytes: [u8]) -> [u8; size] {
+  require bytes.size == size
   claim result == bytes
 
   var array = [u8(0); size]

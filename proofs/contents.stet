@@ -9,6 +9,19 @@ pub proof fn one_cell_swapped(was: [Cell], now: [Cell], gone: Cell, come: Cell) 
   claim every cell in was { cell == gone or now.has(cell) }
 }
 
+// A key is in only one slot, so none has it once that slot's cell has gone.
+pub proof fn key_is_gone(was: [Cell], now: [Cell], slot: Int, empty: Cell) {
+  require 0 <= slot < was.size, is_in_order(was), was[slot].is_full(), not empty.is_full()
+  require is_permutation(now + [was[slot]], was + [empty])
+  claim every cell in now { not cell.has_key(was[slot].tag, was[slot].key) }
+
+  prove every other in 0..was.size {
+    other == slot or not was[other].has_key(was[slot].tag, was[slot].key)
+  } by {
+    no_key_twice(was, slot, other)
+  }
+}
+
 pub proof fn values_dont_matter(was: [Cell], now: [Cell]) {
   require only_values_differ(was, now), is_in_order(was)
   claim is_in_order(now) and entry_count(now) == entry_count(was)
