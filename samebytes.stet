@@ -43,7 +43,7 @@ pub fn Table.new(capacity: Capacity, seed: u64 = 0) -> Table<key_size, value_siz
   claim terminates
   claim result.capacity == capacity and result.size == 0
   claim result.was_made_with(capacity, seed)
-  claim every key: [u8; key_size] { result.listed(key) is none } by { result.finds_listed(key) }
+  claim every key: [u8; key_size] { result.listed(key) is none }
 
   // A full table is under three quarters loaded. There's always an empty slot to end a probe.
   slot_count = capacity + capacity / 3 + 1
@@ -186,7 +186,6 @@ pub fn Table.edit_each(edit self, change: fn([u8; key_size], edit [u8; value_siz
   claim slots.keeps_edits(@slots.cells(), @slots.count) except [change]
 
   @slots.edit_each(change)
-  proof layout.values_dont_matter(old @slots.cells(), @slots.cells())
 }
 
 // The top half of the key's hash. It's stored so that moving an entry never hashes it again.

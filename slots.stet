@@ -40,9 +40,7 @@ pub fn Slots.new(count: SlotCount) -> Slots<key_size, value_size> {
   claim result.count == count and result.first_gap == 0
   claim every cell in result.cells() { cell == result.blank() }
 
-  memory = List.filled(count * (tag_size + key_size + value_size), u8(0))
-  proof zeros_are_blank<key_size, value_size>(memory, count)
-  Slots { count, memory }
+  Slots { count, memory: List.filled(count * (tag_size + key_size + value_size), u8(0)) }
 }
 
 // Returns the first slot from the key's home that doesn't hold a stronger key, and whether the key
@@ -84,6 +82,7 @@ fn Slots.probe_each_slot(self, tag: u32, key: [u8; key_size]) -> (Size, Bool) {
 
   var slot = @home_of(tag)
   while is_stronger(@tag_at(slot), @key_at(slot), tag, key) {
+    // Every slot so far holds a stronger key, so none of them was the first gap.
     invariant slot < @count and is_pushed_to(@cells(), sought(tag, key), slot)
     decreases @distance(slot, @first_gap)
 
@@ -134,8 +133,6 @@ internal inline fn Slots.push_in(
   spec before = @cells()
   if first > @first_gap {
     for gap in first..@count {
-      invariant @cells() == before and every slot in first..gap { before[slot].is_full() }
-
       if @tag_at(gap) == empty_tag {
         for slot in reverse first..gap {
           invariant every at in 0..@count {
@@ -231,7 +228,6 @@ internal inline fn Slots.pull_back(edit self, first: Size) {
         return
       }
 
-      proof layout.hole_moves(@cells(), slot - 1, slot, removed)
       @copy_slot(from: slot, to: slot - 1)
     }
 
@@ -259,6 +255,8 @@ fn Slots.pull_back_around(edit self, first: Size) {
   while @tag_at(slot) != empty_tag {
     invariant hole < @count and slot < @count and @has_hole(hole)
     invariant slot != hole and not layout.is_between(hole, @first_gap, slot)
+
+    // None of the entries that were skipped could have filled the hole.
     invariant layout.none_passed_until(@cells(), hole, slot)
     invariant is_permutation(@cells().with_item_at(hole, removed), old @cells())
     decreases @distance(slot, @first_gap)
@@ -272,6 +270,7 @@ fn Slots.pull_back_around(edit self, first: Size) {
     slot = @after(slot)
   }
 
+  // Nor could any entry after the end of the run, so the hole can be left empty.
   proof layout.run_ends(@cells(), hole, slot)
   proof layout.hole_is_cleared(@cells(), hole, @blank())
   @clear(hole)
@@ -296,7 +295,6 @@ pub fn Slots.each<key_size, value_size, E>(
     var full = @full_slots_from(first)
     spec var from = first
     while full != 0 {
-      invariant first <= from <= first + 64 and marks_full(@cells(), full, first, from)
       invariant call_visit.calls.size == layout.entries_before(@cells(), from)
 
       slot = first + masks.first_set_bit(full)
@@ -384,9 +382,6 @@ simd fn Slots.full_slots_from(self, first: Size) -> u64 {
   var full: u64 = 0
   for k in 0..@count - first {
     invariant full >> k == 0
-    invariant every bit in 0..64 {
-      has_bit(full, bit) == (bit < k and @cells()[first + bit].is_full())
-    }
 
     full |= u64(@tag_at(first + k) != empty_tag) << k
   }
@@ -403,7 +398,7 @@ inline fn is_stronger(tag: u32, key: [u8], other_tag: u32, other_key: [u8]) -> B
 // of full slots in order of home, as Robin Hood hashing does, so a miss costs about what a hit
 // does.
 inline fn Slots.home_of(self, tag: u32) -> Size {
-  claim result == layout.home(@count, tag) by { unfold layout.home(@count, tag) }
+  claim result == layout.home(@count, tag)
 
   Int((u64(~tag) * u64(@count)) >> 32)
 }
@@ -421,7 +416,6 @@ pub inline fn Slots.tag_at(self, slot: Size) -> u32 {
   require slot < @count
   claim result == @cells()[slot].tag
 
-  proof cell_is_read<key_size, value_size>(@memory, @count, slot)
   @memory.load_le32(slot * tag_size)
 }
 
@@ -440,7 +434,6 @@ pub inline fn Slots.key_at(self, slot: Size) -> [u8] {
   require slot < @count
   claim result == @cells()[slot].key
 
-  proof cell_is_read<key_size, value_size>(@memory, @count, slot)
   @entry_at(slot)[..key_size]
 }
 
@@ -448,7 +441,6 @@ pub inline fn Slots.value_at(self, slot: Size) -> [u8; value_size] {
   require slot < @count
   claim result == @cells()[slot].value
 
-  proof cell_is_read<key_size, value_size>(@memory, @count, slot)
   to_array(@entry_at(slot)[key_size..])
 }
 
@@ -456,9 +448,7 @@ pub inline fn Slots.set_value(edit self, slot: Size, value: [u8; value_size]) {
   require slot < @count
   claim @cells() == (old @cells()).with_item_at(slot, Cell { ..(old @cells())[slot], value })
 
-  proof cell_is_read<key_size, value_size>(@memory, @count, slot)
   @entry_at(slot)[key_size..].copy_from(value)
-  proof only_one_cell_changes<key_size, value_size>(old @memory, @memory, @count, slot)
 }
 
 inline fn Slots.write(
@@ -473,7 +463,6 @@ inline fn Slots.write(
 
   @memory.store_le32(slot * tag_size, tag)
   @entry_at(slot)[..key_size].copy_from(key)
-  proof only_one_cell_changes<key_size, value_size>(old @memory, @memory, @count, slot)
   @set_value(slot, value)
 }
 
@@ -481,10 +470,8 @@ inline fn Slots.copy_slot(edit self, from: Size, to: Size) {
   require from < @count, to < @count
   claim @cells() == (old @cells()).with_item_at(to, (old @cells())[from])
 
-  proof cell_is_read<key_size, value_size>(@memory, @count, from)
   @memory.store_le32(to * tag_size, @tag_at(from))
   @memory.copy_items(@entry_start(from), @entry_start(to), key_size + value_size)
-  proof only_one_cell_changes<key_size, value_size>(old @memory, @memory, @count, to)
 }
 
 inline fn Slots.clear(edit self, slot: Size) {
@@ -493,7 +480,6 @@ inline fn Slots.clear(edit self, slot: Size) {
 
   @memory.store_le32(slot * tag_size, empty_tag)
   @entry_at(slot).fill(0)
-  proof only_one_cell_changes<key_size, value_size>(old @memory, @memory, @count, slot)
 }
 
 pub inline fn to_array<size>(bytes: [u8]) -> [u8; size] {

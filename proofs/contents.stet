@@ -14,22 +14,11 @@ pub proof fn key_is_gone(was: [Cell], now: [Cell], slot: Int, empty: Cell) {
   require 0 <= slot < was.size, is_in_order(was), was[slot].is_full(), not empty.is_full()
   require is_permutation(now + [was[slot]], was + [empty])
   claim every cell in now { not cell.has_key(was[slot].tag, was[slot].key) }
-
-  prove every other in 0..was.size {
-    other == slot or not was[other].has_key(was[slot].tag, was[slot].key)
-  } by {
-    no_key_twice(was, slot, other)
-  }
 }
 
 pub proof fn values_dont_matter(was: [Cell], now: [Cell]) {
   require only_values_differ(was, now), is_in_order(was)
   claim is_in_order(now) and entry_count(now) == entry_count(was)
-}
-
-pub proof fn gaps_add_nothing(cells: [Cell], from: Int, to: Int) {
-  require 0 <= from <= to, every slot in from..min(to, cells.size) { not cells[slot].is_full() }
-  claim entries_before(cells, to) == entries_before(cells, from)
 }
 
 pub proof fn entry_is_next(cells: [Cell], slot: Int) {

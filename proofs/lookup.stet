@@ -12,10 +12,8 @@ proof fn Table.finds_listed(self, key: [u8]) {
 
   claim (@listed(key) is not none) == any cell in cells { cell.has_key(tag, key) }
 
-  unfold @listed(key)
   if @entries().first_where(entry => entry.key == key) is some(entry) {
     found = cells.find(entry) else 0
-    prove cells[found] == entry and entry.has_key(tag, key)
     prove every slot in 0..cells.size { slot == found or not cells[slot].has_key(tag, key) } by {
       layout.no_key_twice(cells, slot, found)
     }

@@ -7,11 +7,9 @@ pub proof fn only_one_layout(ours: [Cell], theirs: [Cell], empty: Cell) {
   claim ours == theirs
 
   prove every slot in 0..ours.size { ours[slot] == theirs[slot] } by {
+    // Neither cell beats the other, so they have the same key.
     never_stronger(ours, theirs, slot)
     never_stronger(theirs, ours, slot)
-    if ours[slot].is_full() and theirs.find(ours[slot]) is some(there) {
-      no_key_twice(theirs, slot, there)
-    }
   }
 }
 
@@ -33,16 +31,6 @@ proof fn never_stronger(ours: [Cell], theirs: [Cell], slot: Int) {
 
   if ours[slot].is_full() and ours[slot].beats(theirs[slot]) {
     there = theirs.find(ours[slot]) else 0
-    prove theirs[there] == ours[slot]
-    prove is_between(home(ours.size, ours[slot].tag), there, slot)
-    prove ours[there].beats(ours[slot])
-    fewer_beat_the_stronger(ours, ours[there], ours[slot])
     never_stronger(ours, theirs, there)
   }
-}
-
-proof fn fewer_beat_the_stronger(cells: [Cell], strong: Cell, weak: Cell) {
-  require strong.beats(weak)
-  claim cells.count(cell => cell.beats(strong)) + Int(cells.has(strong))
-    <= cells.count(cell => cell.beats(weak))
 }

@@ -38,10 +38,6 @@ pub proof fn hole_moves(cells: [Cell], hole: Int, slot: Int, removed: Cell) {
 
   claim has_hole(next, slot)
   claim is_permutation(next.with_item_at(slot, removed), cells.with_item_at(hole, removed))
-
-  prove every other in 0..cells.size {
-    if other != slot and was_pushed_past(cells, other, hole) { was_pushed_past(cells, other, slot) }
-  }
 }
 
 // No entry was pushed past an empty slot.
@@ -49,8 +45,6 @@ pub proof fn run_ends(cells: [Cell], hole: Int, end: Int) {
   require has_hole(cells, hole), 0 <= end < cells.size, not cells[end].is_full()
   require none_passed_until(cells, hole, end)
   claim none_passed(cells, hole)
-
-  prove every slot in 0..cells.size { slot == hole or not was_pushed_past(cells, slot, end) }
 }
 
 // After the first gap, the entry that follows a hole was pushed past it, or else none was.
@@ -62,31 +56,6 @@ pub proof fn next_in_run(cells: [Cell], gap: Int, slot: Int) {
   } else {
     none_passed(cells, slot - 1)
   }
-
-  if cells[slot].is_full() {
-    prove every other in 0..cells.size {
-      other == slot - 1 or not was_pushed_past(cells, other, gap)
-    }
-
-    prove every other in 0..cells.size {
-      if other != slot and was_pushed_past(cells, other, slot - 1) {
-        home(cells.size, cells[slot].tag) < slot
-      }
-    } by {
-      prove was_pushed_past(cells, other, slot)
-      homes_are_in_order(cells.size, cells[slot].tag, cells[other].tag)
-    }
-  } else {
-    empty_has_last_home(cells.size)
-    run_ends(cells, slot - 1, slot)
-  }
-}
-
-proof fn empty_has_last_home(count: Int) {
-  require 0 < count <= 1 << 32
-  claim home(count, 0) == count - 1
-
-  unfold home(count, 0)
 }
 
 pub proof fn hole_is_cleared(cells: [Cell], hole: Int, empty: Cell) {

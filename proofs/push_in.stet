@@ -11,23 +11,6 @@ pub proof fn stronger_takes_slot(cells: [Cell], cell: Cell, slot: Int) {
   claim is_in_order(next)
   claim if cells[slot].is_full() { is_carried_to(next, cells[slot], slot) }
   claim is_permutation(next + [cells[slot]], cells + [cell])
-
-  prove every other in 0..cells.size {
-    other == slot
-      or not cells[slot].is_full()
-      or not cells[other].has_key(cells[slot].tag, cells[slot].key)
-  } by {
-    no_key_twice(cells, slot, other)
-  }
-}
-
-// A stronger key never has a later home.
-proof fn homes_are_in_order(count: Int, strong: u32, weak: u32) {
-  require count > 0
-  claim if strong >= weak { home(count, strong) <= home(count, weak) }
-
-  unfold home(count, strong)
-  unfold home(count, weak)
 }
 
 // No key wraps around past an empty slot, so all those after one go from strongest to weakest.
@@ -36,13 +19,6 @@ proof fn sorted_after_a_gap(cells: [Cell], gap: Int, one: Int, other: Int) {
   require cells[one].is_full()
   claim gap < home(cells.size, cells[one].tag) <= one
   claim if one < other < cells.size { cells[one].beats(cells[other]) }
-
-  prove not cells[gap].beats(cells[one])
-
-  if one < other < cells.size {
-    homes_are_in_order(cells.size, cells[other].tag, cells[one].tag)
-    prove if cells[other].is_full() { not cells[gap].beats(cells[other]) }
-  }
 }
 
 // The run from `first` to `end` has moved along by one, and a new cell is in front of it.

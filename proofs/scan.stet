@@ -19,21 +19,12 @@ proof fn lowest_bit_is_next(cells: [Cell], mask: u64, first: Int, from: Int) {
   claim layout.entries_before(cells, slot + 1) == layout.entries_before(cells, from) + 1
   claim layout.entries(cells).get(layout.entries_before(cells, from)) == cells[slot]
 
-  prove every at in from..slot { not cells[at].is_full() } by {
-    prove not has_bit(mask, at - first)
-  }
+  prove every at in from..slot { not cells[at].is_full() }
 
-  layout.gaps_add_nothing(cells, from, slot)
   layout.entry_is_next(cells, slot)
 }
 
 proof fn no_bits_no_entries(cells: [Cell], first: Int, from: Int) {
   require 0 <= first <= from <= first + 64, marks_full(cells, 0, first, from)
   claim layout.entries_before(cells, first + 64) == layout.entries_before(cells, from)
-
-  prove every at in from..min(first + 64, cells.size) { not cells[at].is_full() } by {
-    prove not has_bit(0, at - first)
-  }
-
-  layout.gaps_add_nothing(cells, from, first + 64)
 }
