@@ -16,6 +16,8 @@
 5. Once a table is set up, using it never allocates.
 6. Ten million operations on a hundred thousand units take seconds at most.
 7. Every version gives the same bytes, checksum and order of visits for the same entries.
+8. `each` and `edit_each` visit every entry once, and `edit_each` changes only values.
+9. Every call ends, and none panics, unless the caller's closure or capacity is at fault.
 
 ## Other rules
 - A checksum, `each` and `edit_each` look at every slot, so their time goes by the capacity and not by

@@ -71,22 +71,42 @@ The checksum is about a third of a tick. To time a program, run
 `stet build test/game_loads.stet -o tmp/bench && tmp/bench`.
 
 ## What's proved, and what's tested
-These are proved, for tables of `<4, 0>`, `<8, 16>` and `<19, 5>`:
-- A refused `put` changes nothing, and nor does a `remove` that returns none.
-- `put` is refused exactly when `size` has reached `capacity` and `has` doesn't find the key. That
-  `has` finds the right keys is only tested.
-- No call but `new` allocates, unless a closure that you pass does.
+These are proved for any capacity, seed, keys and values, at the sizes `<0, 3>`, `<4, 0>`, `<8, 16>`,
+`<19, 5>`, `<35, 2>` and `<100, 1000>`. To prove them at another size, add it to proved.stet.
+- **Same contents, same bytes.** Two tables with the same capacity and seed have the same bytes
+  exactly when they have the same entries. They then have the same checksum and order of visits too.
+- **Lookups agree with a list.** `get`, `has` and `remove` give what a search of all the entries
+  would, and `size` is how many there are. `put` and `remove` change their own key's entry and no
+  other. So after any history of them, the table holds just what a plain map of that capacity would.
+- **Refusals.** `put` is refused exactly when the key is new and the table is full. That changes
+  nothing, and nor does a `remove` that returns none.
+- **Visits.** `each` and `edit_each` reach every entry once, in the order of the slots, unless the
+  closure stops `each` by failing. `edit_each` keeps each edit, and changes only values. These proofs
+  stop at two small helpers, `call_visit` and `call_change`, which pass an entry to your closure. That
+  they pass it faithfully is only tested.
+- **The format.** The number of slots, the places of the bytes, the tags and the homes are as given
+  above, and the checksum is the XXH64 of all the bytes. Every slot from a key's home up to its own
+  holds a stronger key, empty slots are zeros, and only one layout fits those rules.
+- **Every call ends, and none panics.** No call but `new` allocates. A closure that you pass could
+  still do any of those, and `new` could run out of memory. A program that says `must not panic` or
+  `must terminate` can use every call, as test/cannot_panic.stet does.
+
+The proofs cover the quick ways to find a key, shift entries and skip empty slots. They rely on the
+claims of Stet's own libraries. Those about `each` and `edit_each` are made with the closures that this
+package and its demo and scripts pass.
 
 These are only tested:
-- Tables have the same bytes exactly when they have the same entries, and lookups agree with a list.
-  After each of many generated steps, the tests compare the table with a plain list, which works out
-  its bytes from nothing. They also try every history of ten keys that tie and wrap around, at each
-  capacity up to ten. The ten million operations are checked against an array, and their final bytes
-  against a table that was filled in another order.
-- The quick ways to find a key, shift entries and skip empty slots give the same answers as the plain
-  ones. The same tests cover them, and the first two loads above have to give the checksums that the
-  package's first version gave.
-- Every call ends.
+- The one layout is the one that you get by placing the keys from strongest to weakest. After each
+  of many generated steps, the tests compare the table with a plain list, which works out its bytes in
+  that way. They also try every history of ten keys that tie and wrap around, at each capacity up to
+  ten. Those tests use some other sizes too.
+- The bytes and checksums don't change between versions. Some are pinned to values from a program in
+  another language, and the first two loads above have to give the first version's checksums.
+- Speed, and that keys are spread well. The ten million operations have a time limit. They're checked
+  against an array, and their final bytes against a table that was filled in another order.
 
-That `size` never goes below zero is checked on every removal. A program that says `must not panic`
-can use every other call, which test/cannot_panic.stet confirms for `<8, 16>`.
+A capacity that's out of range is checked for when `new` is called. Tables that differ can have the
+same checksum by chance, since it has only 64 bits.
+
+The claims that users rely on are in samebytes.stet and proved.stet. layout.stet defines their terms,
+and proofs/ has the lemmas.
