@@ -61,6 +61,8 @@ fn peers_agree<key_size, value_size>(
   we.bytes() == they.bytes()
 }
 
+data Found {}
+
 // `each` and `edit_each` don't make these claims themselves, since their callers' closures would
 // then have to keep them too.
 fn use_every_call<key_size, value_size>(
@@ -75,6 +77,7 @@ fn use_every_call<key_size, value_size>(
   units.put(key, value)
   units.edit_each((_, edit each_value) => each_value = value)
   units.each((each_key, _) => _ = units.get(each_key))
+  units.each((each_key, _) => if each_key == key { fail Found {} }) catch _ {}
   _ = (units.has(key), units.checksum(), units.bytes().size)
   _ = units.remove(key)
 }
