@@ -80,10 +80,10 @@ These are proved for any capacity, seed, keys and values, at the sizes `<0, 3>`,
   other. So after any history of them, the table holds just what a plain map of that capacity would.
 - **Refusals.** `put` is refused exactly when the key is new and the table is full. That changes
   nothing, and nor does a `remove` that returns none.
-- **Visits.** `each` and `edit_each` reach every entry once, in the order of the slots, unless the
-  closure stops `each` by failing. `edit_each` keeps each edit, and changes only values. These proofs
-  stop at two small helpers, `call_visit` and `call_change`, which pass an entry to your closure. That
-  they pass it faithfully is only tested.
+- **Visits.** `each` and `edit_each` hand your closure every entry once. If the closure fails, `each`
+  stops there and fails too. `edit_each` keeps each edit, and changes only values. Both go in the order
+  of the slots, though for `edit_each` that's proved only up to `call_change`, the helper that calls
+  your closure.
 - **The format.** The number of slots, the places of the bytes, the tags and the homes are as given
   above, and the checksum is the XXH64 of all the bytes. Every slot from a key's home up to its own
   holds a stronger key, empty slots are zeros, and only one layout fits those rules.

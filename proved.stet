@@ -63,6 +63,94 @@ fn peers_agree<key_size, value_size>(
 
 data Found {}
 
+// The claims on `each` and `edit_each` can't see a caller's closure, but only the helpers that call
+// it. So the next three functions pass a closure, and claim what happens to it. Those with a
+// `position` watch one of its calls, which may be any of them.
+
+// What a closure was handed.
+data Handed<key_size, value_size> {
+  key: [u8; key_size] = [0; key_size],
+  value: [u8; value_size] = [0; value_size],
+}
+
+spec fn holds<key_size, value_size>(
+  units: Table<key_size, value_size>,
+  key: [u8],
+  value: [u8],
+) -> Bool {
+  units.entries().any(entry => entry.key == key and entry.value == value)
+}
+
+// Each call gets the next entry, until there are no more or the closure fails, which fails `each`
+// too. Returns how many calls there were, and what the one that failed was handed.
+fn stop_each<key_size, value_size>(
+  units: Table<key_size, value_size>,
+  position: Size,
+) -> (Int, Handed<key_size, value_size>?) {
+  claim result.0 == min(position + 1, units.size)
+  claim (result.1 is not none) == (position < units.size)
+  claim if result.1 is some(handed) {
+    units.entries().get(position) is some(entry)
+      and entry.key == handed.key
+      and entry.value == handed.value
+  }
+
+  var calls = 0, last = Handed<key_size, value_size> {}
+  units.each((key, value) => {
+    invariant calls <= position
+
+    calls += 1
+    last = Handed { key, value }
+    if calls > position { fail Found {} }
+  }) catch _ {
+    return (calls, last)
+  }
+
+  (calls, none)
+}
+
+// `edit_each` makes as many calls as there are entries.
+fn count_edits<key_size, value_size>(
+  edit units: Table<key_size, value_size>,
+  edited: [u8; value_size],
+) -> Int {
+  claim result == old units.size
+
+  var keys = List<[u8; key_size]>()
+  units.edit_each((key, edit value) => {
+    keys.push(key)
+    value = edited
+  })
+
+  keys.size
+}
+
+// Each call gets an entry that hasn't been edited yet, so none comes twice, and its key keeps the
+// whole edit. Returns what the watched call was handed, if there was such a call.
+fn watch_edit<key_size, value_size>(
+  edit units: Table<key_size, value_size>,
+  edited: [u8; value_size],
+  position: Size,
+) -> Handed<key_size, value_size>? {
+  spec was = old units
+
+  claim if result is some(handed) {
+    holds(was, handed.key, handed.value) and holds(units, handed.key, edited)
+  }
+
+  var calls = 0, watched = Handed<key_size, value_size> {}
+  units.edit_each((key, edit value) => {
+    invariant if position < calls { holds(was, watched.key, watched.value) }
+    invariant if position < calls { holds(units, watched.key, edited) }
+
+    if calls == position { watched = Handed { key, value } }
+    value = edited
+    calls += 1
+  })
+
+  if position < calls { watched } else { none }
+}
+
 // `each` and `edit_each` don't make these claims themselves, since their callers' closures would
 // then have to keep them too.
 fn use_every_call<key_size, value_size>(
@@ -89,6 +177,7 @@ fn check_at_sizes<key_size, value_size>(
 ) {
   use_every_call(edit units, key, value)
   _ = peers_agree<key_size, value_size>(100, 0, [], [])
+  _ = (stop_each(units, 0), count_edits(edit units, value), watch_edit(edit units, value, 0))
 }
 
 pub fn check_a_set(edit units: Table<4, 0>, key: [u8; 4]) { check_at_sizes(edit units, key, []) }
