@@ -30,6 +30,12 @@ test "a table with no capacity refuses everything" {
   expect not units.has(id(1))
 }
 
+// The claims take their limit from Capacity, so they'd still hold if it were lower.
+test "a capacity can be anything from 0 to 2^31, and nothing else" {
+  expect Capacity.of(0) is not none and Capacity.of(1 << 31) is not none
+  expect Capacity.of(-1) is none and Capacity.of((1 << 31) + 1) is none
+}
+
 test "an entry of zeros isn't mistaken for an empty slot" {
   var units = Table<4, 1>.new(3)
   empty = copy units.bytes()
