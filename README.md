@@ -41,6 +41,13 @@ fn main() {
 
 - All peers need the same sizes, capacity and seed. Keys and values are byte arrays, so give each
   state of a unit just one encoding.
+- **Don't choose which units to remove by taking the first that `each` visits.** It visits them in
+  the order of the slots, so if you keep replacing those, the rest crowd into the end of the table.
+  The answers stay right, but calls get thousands of times slower. Choose by something else, such as
+  age or a random id, and break any ties by id. Copying entries into a partly filled table until it's
+  full crowds that one too, if it has the same capacity and seed.
+- A closure can't change the table that's calling it, and `edit_each`'s can't read it either. To
+  remove the dead, collect their keys in `each`, and remove them afterward.
 - The hashes aren't cryptographic. They catch accidents, but a cheat could forge a checksum, or
   choose keys that make the table slow.
 

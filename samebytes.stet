@@ -159,7 +159,8 @@ pub inline fn Table.remove(edit self, key: [u8; key_size]) -> [u8; value_size]? 
 }
 
 // Calls visit with each key and its value, and stops if that fails. The order depends only on the
-// keys, so it's the same for all peers that hold them.
+// keys, so it's the same for all peers that hold them. It's the order of the slots, so a caller
+// that keeps replacing the first entries crowds the rest together, which makes calls slow.
 pub fn Table.each<key_size, value_size, E>(
   self,
   visit: fn([u8; key_size], [u8; value_size]) fails E,
