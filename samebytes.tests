@@ -155,20 +155,31 @@ test "a tag takes in the whole of a long key" (seed: u64) {
   expect_plain_tag<300>(seed)
 }
 
+// How many slots a probe passes to find each of the keys, in all.
+fn total_probe_length(units: Table<4, 0>) -> Int {
+  var total = 0
+  for slot in 0..units.slots.count {
+    tag = units.slots.tag_at(slot)
+    if tag != empty_tag {
+      total += (slot - home_in(units, tag)).floor_mod(units.slots.count)
+    }
+  }
+
+  total
+}
+
+fn home_in(units: Table<4, 0>, tag: u32) -> Int { Int(~tag) * units.slots.count / (1 << 32) }
+
 // In a full table with a random hash, keys are 1.5 slots from home on average, and the farthest is
 // about 10. Crowding makes those hundreds. The few keys that wrap around go further whatever the
 // hash, since they lose to the whole first run, so they only count toward the average.
 fn expect_short_probes(units: Table<4, 0>) {
-  var total = 0
   for slot in 0..units.slots.count {
     tag = units.slots.tag_at(slot)
-    if tag == empty_tag { continue }
-    home = Int(~tag) * units.slots.count / (1 << 32)
-    expect slot - home <= 50
-    total += (slot - home).floor_mod(units.slots.count)
+    if tag != empty_tag { expect slot - home_in(units, tag) <= 50 }
   }
 
-  expect total <= 3 * units.size
+  expect total_probe_length(units) <= 3 * units.size
 }
 
 test "ids in a pattern are spread over the table" {
@@ -184,6 +195,57 @@ test "the first entries of a large table are spread over a smaller one" {
   large.each((key, value) => if small.size < small.capacity { small.put(key, value) })
   expect small.size == 500
   expect_short_probes(small)
+}
+
+fn set_of(first_id: Int, count: Int, capacity: Capacity, seed: u64) -> Table<4, 0> {
+  var units = Table<4, 0>.new(capacity, seed)
+  for n in first_id..first_id + count { units.put(id(u32(n)), []) }
+  units
+}
+
+// The keys that `each` visits at these positions, which are in rising order.
+fn keys_visited_at(units: Table<4, 0>, positions: [Int]) -> List<[u8; 4]> {
+  var keys = List<[u8; 4]>(), position = 0
+  units.each((key, _) => {
+    if position == positions[keys.size] { keys.push(key) }
+    if keys.size == positions.size { fail Stopped {} }
+    position += 1
+  }) catch _ {}
+
+  keys
+}
+
+// Units that are visited together may be neighbors, so picking them makes probes somewhat longer.
+// But that mustn't grow with the table, as it does when they crowd into one part of it.
+const crowded_probe_length = 150
+
+// The game picks a batch of any size, from anywhere in the order, and side by side or spaced out.
+test "replacing units by their places in the order of visits doesn't crowd the rest" (seed: u64) {
+  set_time_limit(120s)
+  unit_count = 4000
+  var rng = random.new(seed), units = set_of(0, unit_count, capacity: 6000, seed: seed)
+  batch = 1 + rng.below(unit_count >> rng.below(12))
+  spacing = 1 + rng.below(min(3, unit_count / batch))
+
+  // A small batch starts near the front, or just getting to it would take up all of the time.
+  latest_start = min(unit_count - batch * spacing, 20 * batch)
+  start = [0, rng.below(latest_start + 1), latest_start][rng.below(3)]
+  positions = List.filled_by(batch, n => start + n * spacing)
+  for first_id in unit_count..4 * unit_count by batch {
+    for key in keys_visited_at(units, positions) { expect units.remove(key) is not none }
+    for n in first_id..first_id + batch { units.put(id(u32(n)), []) }
+  }
+
+  expect total_probe_length(units) < crowded_probe_length * units.size
+}
+
+test "copying units in the order of visits doesn't crowd a table like their own" (seed: u64) {
+  set_time_limit(120s)
+  capacity = 12_000
+  var rng = random.new(seed), ours = set_of(0, capacity - rng.below(capacity / 2), capacity, seed)
+  theirs = set_of(capacity, capacity - rng.below(capacity / 2), capacity, seed)
+  expect theirs.each((key, value) => ours.put(key, value)) fails Full {}
+  expect total_probe_length(ours) < crowded_probe_length * ours.size
 }
 
 // A step's first number picks one of a few keys, so that steps often name the same one.
