@@ -1,0 +1,55 @@
+// The order in which a table's slots are visited.
+//
+// A game may pick units by their places in this order, such as the first hundred. If those were
+// always in one part of the table, replacing them would crowd the rest together, and probes would
+// get long. So the slots are visited in blocks, and the blocks are shuffled anew whenever the keys
+// change. Peers on every version have to agree on the order, so none of it may ever change.
+
+import splitmix
+
+// Smaller blocks would crowd the keys less, but a pass over all of them would be slower.
+pub const block_size = 64
+
+// A table has at most 2^32 slots.
+type Side = Int where 1 <= it <= 1 << 13
+
+// The blocks are laid out in a square, row by row. Its last ones may be past the end of the table.
+pub type Order {
+  pub readonly side: Side,
+  // This picks the shuffle. It's a sum so that it doesn't depend on the order that keys came in.
+  pub readonly tag_sum: u64 = 0,
+}
+
+// The order of an empty table, with the smallest square that covers its slots.
+pub fn Order.new(slot_count: Int) -> Order {
+  require 1 <= slot_count <= 1 << 32
+
+  var side = 1
+  while side * side * block_size < slot_count { side += 1 }
+  Order { side }
+}
+
+pub inline fn Order.add_tag(edit self, tag: u32) { @tag_sum = @tag_sum +% u64(tag) }
+
+pub inline fn Order.remove_tag(edit self, tag: u32) { @tag_sum = @tag_sum -% u64(tag) }
+
+// Each block has one turn.
+pub inline fn Order.turns(self) -> Int { @side * @side }
+
+// The first slot of the block whose turn this is. Each column of the square is rotated, and then
+// each row. Both steps can be undone, so no block comes twice.
+pub inline fn Order.first_slot(self, turn: Size) -> Size {
+  require turn < @turns()
+
+  column = turn % @side
+  row = @rotate(turn / @side, line: column)
+  (row * @side + @rotate(column, line: @side + row)) * block_size
+}
+
+// Where a place moves to along a line. The lines are numbered with the columns first.
+inline fn Order.rotate(self, place: Size, line: Size) -> Size {
+  require place < @side
+
+  moved = place + Int(((splitmix.mix(@tag_sum +% u64(line)) >> 32) * u64(@side)) >> 32)
+  if moved < @side { moved } else { moved - @side }
+}
