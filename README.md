@@ -41,11 +41,8 @@ fn main() {
 
 - All peers need the same sizes, capacity and seed. Keys and values are byte arrays, so give each
   state of a unit just one encoding.
-- **Don't choose which units to remove by taking the first that `each` visits.** It visits them in
-  the order of the slots, so if you keep replacing those, the rest crowd into the end of the table.
-  The answers stay right, but calls get thousands of times slower. Choose by something else, such as
-  age or a random id, and break any ties by id. Copying entries into a partly filled table until it's
-  full crowds that one too, if it has the same capacity and seed.
+- The order of visits depends only on the capacity, the seed and the keys held, and not on the history
+  or the values. Two units needn't stay in the same order once any key is added or removed.
 - A closure can't change the table that's calling it, and `edit_each`'s can't read it either. To
   remove the dead, collect their keys in `each`, and remove them afterward.
 - The hashes aren't cryptographic. They catch accidents, but a cheat could forge a checksum, or
@@ -63,6 +60,20 @@ It's the same on every machine, and all numbers are little-endian. `mix` is Spli
 - **Layout.** A key's home is slot `((2^32 - 1 - tag) * n) >> 32`. The table is always as if the keys
   had been placed from strongest to weakest, each in the first free slot from its home, wrapping
   around at the end.
+
+## The order of visits
+`each` and `edit_each` go through the slots in blocks of 64, and the keys held decide how the blocks
+are shuffled. So a game can keep replacing the first units that it finds, without crowding the rest
+into one part of the table. Every version from this one on keeps this order. Earlier ones went in the
+order of the slots, so their peers can't play with these, though the bytes are the same.
+- **Blocks.** Block b is slots `64 * b` to `64 * b + 63`. Let `side` be the smallest positive number
+  with `64 * side * side >= n`.
+- **Shifts.** Let `sum` be the sum of the tags of all the keys held, which fits in 64 bits. Then
+  `shift(i) = ((mix(sum ^ i) >> 32) * side) >> 32`.
+- **Turns.** For each t from 0 to `side * side - 1`, with division rounding down, let
+  `row = (t / side + shift(t % side)) % side` and `column = (t % side + shift(side + row)) % side`.
+  Turn t visits the slots of block `row * side + column` from lowest to highest, and skips those
+  that are empty or past the end of the table.
 
 ## Speed
 These times are for a hundred thousand units with 8-byte keys and 16-byte values, on one core of a
@@ -89,7 +100,7 @@ These are proved for any capacity, seed, keys and values, at the sizes `<0, 3>`,
   nothing, and nor does a `remove` that returns none.
 - **Visits.** `each` and `edit_each` hand your closure every entry once. If the closure fails, `each`
   stops there and fails too. `edit_each` keeps each edit, and changes only values. Both go in the order
-  of the slots, though for `edit_each` that's proved only up to `call_change`, the helper that calls
+  given above, though for `edit_each` that's proved only up to `call_change`, the helper that calls
   your closure.
 - **The format.** The number of slots, the places of the bytes, the tags and the homes are as given
   above, and the checksum is the XXH64 of all the bytes. Every slot from a key's home up to its own

@@ -3,6 +3,8 @@
 
 part proofs/one_layout, proofs/probe, proofs/push_in, proofs/pull_back, proofs/contents
 
+import ./order { Order, block_size }
+
 // What one slot holds.
 pub spec data Cell { tag: u32, key: List<u8>, value: List<u8> }
 
@@ -76,6 +78,18 @@ pub spec fn is_first_gap(cells: [Cell], gap: Int) -> Bool {
 pub spec fn entries(cells: [Cell]) -> [Cell] { cells.filter(cell => cell.is_full()) }
 
 pub spec fn entry_count(cells: [Cell]) -> Int { cells.count(cell => cell.is_full()) }
+
+pub spec fn tag_sum(cells: [Cell]) -> Int { cells.sum(cell => Int(cell.tag)) }
+
+// The cells in the order of visits, with an empty one for each slot that's past the end.
+pub spec fn shuffled(cells: [Cell], order: Order) -> [Cell] {
+  opaque
+
+  claim result.size == order.side * order.side * block_size
+
+  range_list(0, order.side * order.side * block_size)
+    .map(position => { cells.get(order.slot_at(position)) else blank(0, 0) })
+}
 
 // Whether an entry whose key isn't in the table has lost every slot from its home up to this one.
 pub spec fn is_carried_to(cells: [Cell], cell: Cell, slot: Int) -> Bool {

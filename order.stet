@@ -23,6 +23,7 @@ pub type Order {
 // The order of an empty table, with the smallest square that covers its slots.
 pub fn Order.new(slot_count: Int) -> Order {
   require 1 <= slot_count <= 1 << 32
+  claim result.fits(slot_count) and result.tag_sum == 0
 
   var side = 1
   while side * side * block_size < slot_count { side += 1 }
@@ -40,6 +41,7 @@ pub inline fn Order.turns(self) -> Int { @side * @side }
 // each row. Both steps can be undone, so no block comes twice.
 pub inline fn Order.first_slot(self, turn: Size) -> Size {
   require turn < @turns()
+  claim result == @block_at(turn) * block_size
 
   column = turn % @side
   row = @rotate(turn / @side, line: column)
@@ -50,6 +52,34 @@ pub inline fn Order.first_slot(self, turn: Size) -> Size {
 inline fn Order.rotate(self, place: Size, line: Size) -> Size {
   require place < @side
 
-  moved = place + Int(((splitmix.mix(@tag_sum +% u64(line)) >> 32) * u64(@side)) >> 32)
+  moved = place + Int(((splitmix.mix(@tag_sum ^ u64(line)) >> 32) * u64(@side)) >> 32)
   if moved < @side { moved } else { moved - @side }
+}
+
+// The table's claims are written in terms of these definitions, which are never built. They give
+// the order as README.md does.
+
+pub spec fn Order.fits(self, slot_count: Int) -> Bool {
+  (@side - 1) * (@side - 1) * block_size < slot_count <= @side * @side * block_size
+}
+
+// The slot that comes at this position in the order.
+pub spec fn Order.slot_at(self, position: Int) -> Int {
+  @block_at(position / block_size) * block_size + position % block_size
+}
+
+pub spec fn Order.block_at(self, turn: Int) -> Int {
+  opaque
+
+  row = (turn / @side + @shift(turn % @side)) % @side
+  column = (turn % @side + @shift(@side + row)) % @side
+  row * @side + column
+}
+
+spec fn Order.shift(self, line: Int) -> Int {
+  opaque
+
+  claim 0 <= result < @side
+
+  Int(splitmix.mix(@tag_sum ^ u64.wrap(line)) >> 32) * @side / (1 << 32)
 }

@@ -22,8 +22,9 @@ pub fn PlainTable.put(edit self, key: [u8], value: [u8]) -> Bool {
 
 pub fn PlainTable.remove(edit self, key: [u8]) { @entries.retain(entry => entry.key != key) }
 
-// Places the keys from strongest to weakest, each in the first free slot from its home.
-pub fn PlainTable.bytes(self) -> List<u8> {
+// Places the keys from strongest to weakest, each in the first free slot from its home. Returns
+// each slot's tag and entry.
+fn PlainTable.slots(self) -> (List<u32>, List<List<u8>>) {
   slot_count = @capacity * 4 / 3 + 1
   var tags = List.filled(slot_count, u32(0))
   var entries = List.filled(slot_count, List.filled(@entry_size, u8(0)))
@@ -35,7 +36,32 @@ pub fn PlainTable.bytes(self) -> List<u8> {
     entries[slot] = entry.key + entry.value
   }
 
+  (tags, entries)
+}
+
+pub fn PlainTable.bytes(self) -> List<u8> {
+  (tags, entries) = @slots()
   tags.flat_map(tag => tag.le_bytes().list()) + entries.flatten()
+}
+
+// Each key followed by its value, in the order of visits that README.md gives.
+pub fn PlainTable.visits(self) -> List<List<u8>> {
+  (tags, entries) = @slots()
+  var side = 1, visits = List<List<u8>>()
+  while 64 * side * side < tags.size { side += 1 }
+  sum = @entries.sum(entry => Int(@tag(entry.key)))
+  shifts = List.filled_by(2 * side, i => Int(splitmix.mix(u64(sum ^ i)) >> 32) * side / (1 << 32))
+  for y in 0..side {
+    for x in 0..side {
+      row = (y + shifts[x]) % side
+      block = row * side + (x + shifts[side + row]) % side
+      for slot in 64 * block..min(64 * block + 64, tags.size) {
+        if tags[slot] != 0 { visits.push(entries[slot]) }
+      }
+    }
+  }
+
+  visits
 }
 
 pub fn PlainTable.tag(self, key: [u8]) -> u32 {

@@ -90,7 +90,7 @@ fn stop_each<key_size, value_size>(
   claim result.0 == min(position + 1, units.size)
   claim (result.1 is not none) == (position < units.size)
   claim if result.1 is some(handed) {
-    units.entries().get(position) is some(entry)
+    units.visits().get(position) is some(entry)
       and entry.key == handed.key
       and entry.value == handed.value
   }

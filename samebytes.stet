@@ -8,6 +8,7 @@ part proofs/lookup
 import splitmix
 import xxh
 import ./layout { Cell }
+import ./order { Order }
 import ./slots { Slots, empty_tag, to_array }
 
 // A tag has 32 bits and picks its key's home, so a table can't use more than 2^32 slots.
@@ -21,9 +22,11 @@ pub type Table<key_size, value_size> {
   pub readonly size: Size = 0,
   salt: u64,
   slots: Slots<key_size, value_size>,
+  order: Order,
 } where size <= capacity < slots.count
   claim @slots.count == @capacity * 4 / 3 + 1
   claim @size == layout.entry_count(@slots.cells())
+  claim @order.fits(@slots.count) and @order.tag_sum == u64.wrap(layout.tag_sum(@slots.cells()))
   claim @slots.is_canonical() and @slots.knows_first_gap()
   claim every cell in @slots.cells() {
     if cell.is_full() { cell.tag == published_tag(@salt, cell.key) }
@@ -54,6 +57,7 @@ pub fn Table.new(capacity: Capacity, seed: u64 = 0) -> Table<key_size, value_siz
     capacity,
     salt: splitmix.mix(seed) ^ splitmix.mix(~u64(capacity)),
     slots: Slots.new(slot_count),
+    order: Order.new(slot_count),
   }
 }
 
@@ -128,6 +132,7 @@ pub inline fn Table.put(edit self, key: [u8; key_size], value: [u8; value_size])
     value,
   })
 
+  @order.add_tag(tag)
   @size += 1
 }
 
@@ -143,7 +148,8 @@ pub inline fn Table.remove(edit self, key: [u8; key_size]) -> [u8; value_size]? 
   claim @agrees_except(key, old self) by { @only_one_key_changed(key, old self) }
 
   proof @finds_listed(key)
-  (slot, is_found) = @slots.probe(tag_of(@salt, key), key)
+  tag = tag_of(@salt, key)
+  (slot, is_found) = @slots.probe(tag, key)
   if not is_found { return none }
   value = @slots.value_at(slot)
   @slots.pull_back(slot)
@@ -154,24 +160,25 @@ pub inline fn Table.remove(edit self, key: [u8; key_size]) -> [u8; value_size]? 
     @slots.blank(),
   )
   proof layout.key_is_gone(old @slots.cells(), @slots.cells(), slot, @slots.blank())
+  @order.remove_tag(tag)
   @size -= 1
   value
 }
 
 // Calls visit with each key and its value, and stops if that fails. The order depends only on the
-// keys, so it's the same for all peers that hold them. It's the order of the slots, so a caller
-// that keeps replacing the first entries crowds the rest together, which makes calls slow.
+// keys, so it's the same for all peers that hold them. It's shuffled anew whenever a key is added
+// or removed.
 pub fn Table.each<key_size, value_size, E>(
   self,
   visit: fn([u8; key_size], [u8; value_size]) fails E,
 ) fails E {
   claim before slots.call_visit(key, value, _) {
-    layout.is_entry(@slots.cells(), slots.call_visit.calls.size, key, value)
+    layout.is_entry(@shuffled(), slots.call_visit.calls.size, key, value)
   } except [visit]
 
   claim if succeeds { slots.call_visit.calls.size == @size } except [visit]
 
-  @slots.each(visit)
+  @slots.each(@order, visit)
 }
 
 // Lets change edit each value, in the order that `each` visits them.
@@ -180,13 +187,13 @@ pub fn Table.edit_each(edit self, change: fn([u8; key_size], edit [u8; value_siz
 
   claim layout.only_values_differ(was, @slots.cells()) and @size == old @size
   claim before slots.call_change(key, value, _) {
-    layout.is_entry(was, slots.call_change.calls.size, key, value)
+    layout.is_entry((old self).shuffled(), slots.call_change.calls.size, key, value)
   } except [change]
 
   claim slots.call_change.calls.size == @size except [change]
   claim slots.keeps_edits(@slots.cells(), @slots.count) except [change]
 
-  @slots.edit_each(change)
+  @slots.edit_each(@order, change)
 }
 
 // The top half of the key's hash. It's stored so that moving an entry never hashes it again.
@@ -231,7 +238,9 @@ internal proof fn Table.same_contents_same_bytes(self, other: Table<key_size, va
 
   claim (@bytes() == other.bytes()) == same_contents
   claim if same_contents {
-    @entries() == other.entries() and @checksum() == other.checksum()
+    @entries() == other.entries()
+      and @visits() == other.visits()
+      and @checksum() == other.checksum()
   }
 
   @slots.same_cells_same_bytes(other.slots)
@@ -250,6 +259,10 @@ internal proof fn Table.same_contents_same_bytes(self, other: Table<key_size, va
 
 // The table as a plain list.
 internal spec fn Table.entries(self) -> [Cell] { layout.entries(@slots.cells()) }
+
+// Its slots, and its entries, in the order of visits.
+internal spec fn Table.shuffled(self) -> [Cell] { layout.shuffled(@slots.cells(), @order) }
+internal spec fn Table.visits(self) -> [Cell] { layout.entries(@shuffled()) }
 
 // The value that a search of that list finds, with no hashing.
 internal spec fn Table.listed(self, key: [u8]) -> [u8]? {

@@ -75,14 +75,13 @@ test "peers with the same units have the same checksum, and visit them in the sa
   expect theirs.checksum() != ours.checksum()
 }
 
-// The slots are scanned 64 at a time. These capacities give 63, 65, 127, 129 and 401 slots.
-test "each and edit_each visit every entry once, in the order of the slots" (seed: u64) {
-  capacity = each(47, 48, 95, 96, 300)
+// The slots are scanned 64 at a time. These capacities give 63, 65, 127, 129 and 401 slots, and
+// then 256 and 257, which fill a square of blocks and just overflow it.
+test "each and edit_each visit every entry once, in the order that README.md gives" (seed: u64) {
+  capacity = each(47, 48, 95, 96, 300, 191, 192)
   var units = Table<4, 4>.new(capacity, seed)
   for n in 0..capacity { units.put(id(u32(n)), id(0)) }
-  full = List
-    .filled_by(units.slots.count, slot => slot)
-    .filter(slot => units.slots.tag_at(slot) != empty_tag)
+  entries = List.filled_by(capacity, n => Entry { key: id(u32(n)).list(), value: [] })
 
   var edited = List<[u8; 4]>(), visited = List<([u8; 4], [u8; 4])>()
   units.edit_each((key, edit value) => {
@@ -91,8 +90,67 @@ test "each and edit_each visit every entry once, in the order of the slots" (see
   })
 
   units.each((key, value) => visited.push((key, value)))
-  expect edited == full.map(slot => to_array<4>(units.slots.key_at(slot)))
+  expect edited.map(key => key.list())
+    == PlainTable { capacity, seed, entry_size: 4, entries }.visits()
+
   expect visited == edited.map(key => (key, key))
+}
+
+fn long_id(n: Int) -> [u8; 8] { u64(n).le_bytes() }
+
+fn units_with(ids: [Int], capacity: Capacity) -> Table<8, 16> {
+  var units = Table<8, 16>.new(capacity)
+  for n in ids { units.put(long_id(n), [1; 16]) }
+  units
+}
+
+fn ids_below(end: Size) -> List<Int> { List.filled_by(end, n => n) }
+
+fn visited_ids(units: Table<8, 16>) -> List<Int> {
+  var ids = List<Int>()
+  units.each((key, _) => ids.push(Int(key.load_le64(0))))
+  ids
+}
+
+test "full tables have the same order however they were filled, and a refusal keeps it" {
+  capacity = each(0, 1, 47, 48, 95, 96, 1000)
+  var units = units_with(ids_below(capacity), capacity)
+  noted = visited_ids(units)
+  expect noted.sorted() == ids_below(capacity)
+  expect visited_ids(units_with(ids_below(capacity).reversed(), capacity)) == noted
+  expect units.put(long_id(capacity), [1; 16]) fails Full {}
+  expect visited_ids(units) == noted
+}
+
+test "the order of visits doesn't depend on the history or the values" {
+  var units = units_with(ids_below(100_000), capacity: 150_000), edited = List<Int>()
+  noted = visited_ids(units)
+  units.put(long_id(100_000), [1; 16])
+  expect units.remove(long_id(100_000)) is not none
+  expect units.remove(long_id(7)) is not none
+  units.put(long_id(7), [1; 16])
+  expect units.remove(long_id(200_000)) is none
+  units.put(long_id(8), [3; 16])
+  units.edit_each((key, edit value) => {
+    edited.push(Int(key.load_le64(0)))
+    value = [2; 16]
+  })
+
+  expect edited == noted and visited_ids(units) == noted
+}
+
+test "a table of a hundred thousand units keeps its size and its checksum" {
+  units = units_with(ids_below(100_000), capacity: 150_000)
+  expect units.bytes().size == 5_600_028 and units.checksum() == 17_796_515_388_580_536_113
+}
+
+// Peers on different versions have to visit in the same order. These ids were worked out in another
+// language, from README.md.
+test "the order of visits is the published one" {
+  ids = visited_ids(units_with(ids_below(100_000), capacity: 150_000))
+  expect [0, 1, 100, 50_000, 99_999].map(position => ids[position])
+    == [74491, 28532, 35428, 82958, 6980]
+  expect List.filled_by(ids.size, position => position * ids[position]).sum() == 249_399_591_639_437
 }
 
 data Stopped {}
@@ -288,6 +346,8 @@ fn compare<key_size, value_size>(take start: PlainTable, keys: [[u8; key_size]],
     real.each((key, value) => visited.push(Entry { key: key.list(), value: value.list() }))
     expect visited.sorted_by(entry => entry.key[..])
       == plain.entries.sorted_by(entry => entry.key[..])
+
+    expect visited.map(entry => entry.key + entry.value) == plain.visits()
   }
 }
 
@@ -415,5 +475,8 @@ test "a large table agrees with a plain one after a long turnover at full load" 
   }
 
   entries = model.map((n, value) => Entry { key: id(n).list(), value: id(value).list() })
-  expect real.bytes() == PlainTable { capacity, seed, entry_size: 8, entries }.bytes()
+  plain = PlainTable { capacity, seed, entry_size: 8, entries }
+  var visited = List<List<u8>>()
+  real.each((key, value) => visited.push(concat([key, value])))
+  expect real.bytes() == plain.bytes() and visited == plain.visits()
 }

@@ -13,14 +13,13 @@ part proofs/bytes, proofs/scan
 
 import masks
 import ./layout { Cell, blank, is_in_order, is_place_for, is_pushed_to, sought }
+import ./order { Order, block_size }
 
 // A slot has a tag and an entry, which is a key and then a value. Both are all zeros if it's empty.
 // All the tags come first, so that a probe reads little memory, and then all the entries.
 const tag_size = 4
 pub const empty_tag: u32 = 0
 
-// How many bytes ahead of itself a pass over all the entries asks for memory.
-const lookahead = 4096
 const cache_line = 64
 
 // How many tags a probe compares at once.
@@ -277,72 +276,75 @@ fn Slots.pull_back_around(edit self, first: Size) {
   @first_gap = min(@first_gap, hole)
 }
 
-// Calls visit for each full slot, in order. Whether a slot is full can't be predicted, so this
-// tests 64 of them at once and doesn't branch on each.
+// Calls visit for each full slot, a block at a time. Whether a slot is full can't be predicted, so
+// this tests a whole block at once and doesn't branch on each.
 pub fn Slots.each<key_size, value_size, E>(
   self,
+  order: Order,
   visit: fn([u8; key_size], [u8; value_size]) fails E,
 ) fails E {
+  spec shuffled = layout.shuffled(@cells(), order)
+
   claim before call_visit(key, value, _) {
-    layout.is_entry(@cells(), call_visit.calls.size, key, value)
+    layout.is_entry(shuffled, call_visit.calls.size, key, value)
   } except [visit]
 
-  claim if succeeds { call_visit.calls.size == layout.entry_count(@cells()) } except [visit]
+  claim if succeeds { call_visit.calls.size == layout.entry_count(shuffled) } except [visit]
 
-  for first in 0..@count by 64 {
-    invariant call_visit.calls.size == layout.entries_before(@cells(), first)
-
+  var next = order.first_slot(0)
+  for turn in 0..order.turns() {
+    first = next
+    next = @look_ahead(order, turn)
     var full = @full_slots_from(first)
-    spec var from = first
     while full != 0 {
-      invariant call_visit.calls.size == layout.entries_before(@cells(), from)
-
-      slot = first + masks.first_set_bit(full)
-      proof lowest_bit_is_next(@cells(), full, first, from)
-      @memory.prefetch(@entry_start(slot) + lookahead)
+      offset = masks.first_set_bit(full)
+      slot = first + offset
+      @memory.prefetch(@entry_start(next + offset))
       call_visit(@key_at(slot), @value_at(slot), visit)
       full = masks.clear_first_set_bit(full)
-      spec from = slot + 1
     }
-
-    proof no_bits_no_entries(@cells(), first, from)
   }
 }
 
-pub fn Slots.edit_each(edit self, change: fn([u8; key_size], edit [u8; value_size])) {
+pub fn Slots.edit_each(edit self, order: Order, change: fn([u8; key_size], edit [u8; value_size])) {
   spec was = old @cells()
+  spec shuffled = layout.shuffled(was, order)
 
   claim layout.only_values_differ(was, @cells()) and @first_gap == old @first_gap
   claim before call_change(key, value, _) {
-    layout.is_entry(was, call_change.calls.size, key, value)
+    layout.is_entry(shuffled, call_change.calls.size, key, value)
   } except [change]
 
-  claim call_change.calls.size == layout.entry_count(was) except [change]
+  claim call_change.calls.size == layout.entry_count(shuffled) except [change]
   claim keeps_edits(@cells(), @count) except [change]
 
-  for first in 0..@count by 64 {
-    invariant layout.edited_before(was, @cells(), first) and keeps_edits(@cells(), first)
-    invariant call_change.calls.size == layout.entries_before(was, first)
-
+  var next = order.first_slot(0)
+  for turn in 0..order.turns() {
+    first = next
+    next = @look_ahead(order, turn)
     var full = @full_slots_from(first)
-    spec var from = first
     while full != 0 {
-      invariant first <= from <= first + 64 and marks_full(was, full, first, from)
-      invariant layout.edited_before(was, @cells(), from) and keeps_edits(@cells(), from)
-      invariant call_change.calls.size == layout.entries_before(was, from)
-
-      slot = first + masks.first_set_bit(full)
-      proof lowest_bit_is_next(was, full, first, from)
-      @memory.prefetch(@entry_start(slot) + lookahead)
+      offset = masks.first_set_bit(full)
+      slot = first + offset
+      @memory.prefetch(@entry_start(next + offset))
       var value = @value_at(slot)
       call_change(@key_at(slot), edit value, change)
       @set_value(slot, value)
       full = masks.clear_first_set_bit(full)
-      spec from = slot + 1
     }
-
-    proof no_bits_no_entries(was, first, from)
   }
+}
+
+// Returns the first slot of the next turn's block, and asks for its tags. The processor can't guess
+// where that block is. Its entries are asked for one at a time, in step with this turn's, so that a
+// table that's nearly empty doesn't load them all.
+inline fn Slots.look_ahead(self, order: Order, turn: Size) -> Size {
+  first = order.first_slot(min(turn + 1, order.turns() - 1))
+  for line in 0..=block_size * tag_size / cache_line {
+    @memory.prefetch(first * tag_size + line * cache_line)
+  }
+
+  first
 }
 
 // A claim can't name the calls of a closure, but it can name those of these two functions.
@@ -368,10 +370,9 @@ inline fn call_change<key_size, value_size>(
   value.copy_from(edited)
 }
 
-// A bit for each of the next 64 slots, which is set if it's full.
+// A bit for each of the next 64 slots, which is set if there's such a slot and it's full.
 simd fn Slots.full_slots_from(self, first: Size) -> u64 {
-  require first < @count
-  claim @count - first >= 64 or result >> (@count - first) == 0
+  claim @count - first >= 64 or result >> max(@count - first, 0) == 0
   claim marks_full(@cells(), result, first, from: first)
 
   if first + 64 <= @count {
