@@ -2,6 +2,7 @@
 // these terms. None of this is ever built.
 
 part proofs/one_layout, proofs/probe, proofs/push_in, proofs/pull_back, proofs/contents
+part proofs/visits
 
 import ./order { Order, block_size }
 
@@ -81,14 +82,16 @@ pub spec fn entry_count(cells: [Cell]) -> Int { cells.count(cell => cell.is_full
 
 pub spec fn tag_sum(cells: [Cell]) -> Int { cells.sum(cell => Int(cell.tag)) }
 
-// The cells in the order of visits, with an empty one for each slot that's past the end.
+// A slot that's past the end of the table counts as empty.
+pub spec fn cell_at(cells: [Cell], slot: Int) -> Cell { cells.get(slot) else blank(0, 0) }
+
+// The cells in the order of visits.
 pub spec fn shuffled(cells: [Cell], order: Order) -> [Cell] {
   opaque
 
-  claim result.size == order.side * order.side * block_size
+  claim result.size == order.positions()
 
-  range_list(0, order.side * order.side * block_size)
-    .map(position => { cells.get(order.slot_at(position)) else blank(0, 0) })
+  range_list(0, order.positions()).map(position => cell_at(cells, order.slot_at(position)))
 }
 
 // Whether an entry whose key isn't in the table has lost every slot from its home up to this one.
@@ -106,9 +109,11 @@ pub spec fn only_values_differ(was: [Cell], now: [Cell]) -> Bool {
   }
 }
 
-// Whether the values before `end` are all that has changed.
-pub spec fn edited_before(was: [Cell], now: [Cell], end: Int) -> Bool {
-  only_values_differ(was, now) and every slot in max(end, 0)..was.size { now[slot] == was[slot] }
+// Whether the values that come before `end` in the order of visits are all that has changed.
+pub spec fn edited_before(was: [Cell], now: [Cell], order: Order, end: Int) -> Bool {
+  only_values_differ(was, now) and every position in max(end, 0)..order.positions() {
+    shuffled(now, order)[position] == shuffled(was, order)[position]
+  }
 }
 
 pub spec fn entries_before(cells: [Cell], slot: Int) -> Int {

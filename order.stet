@@ -5,6 +5,8 @@
 // get long. So the slots are visited in blocks, and the blocks are shuffled anew whenever the keys
 // change. Peers on every version have to agree on the order, so none of it may ever change.
 
+part proofs/shuffle
+
 import splitmix
 
 // Smaller blocks would crowd the keys less, but a pass over all of them would be slower.
@@ -26,7 +28,13 @@ pub fn Order.new(slot_count: Int) -> Order {
   claim result.fits(slot_count) and result.tag_sum == 0
 
   var side = 1
-  while side * side * block_size < slot_count { side += 1 }
+  while side * side * block_size < slot_count {
+    invariant (side - 1) * (side - 1) * block_size < slot_count
+    decreases (1 << 13) - side
+
+    side += 1
+  }
+
   Order { side }
 }
 
@@ -51,6 +59,7 @@ pub inline fn Order.first_slot(self, turn: Size) -> Size {
 // Where a place moves to along a line. The lines are numbered with the columns first.
 inline fn Order.rotate(self, place: Size, line: Size) -> Size {
   require place < @side
+  claim result == (place + @shift(line)) % @side
 
   moved = place + Int(((splitmix.mix(@tag_sum ^ u64(line)) >> 32) * u64(@side)) >> 32)
   if moved < @side { moved } else { moved - @side }
@@ -59,8 +68,11 @@ inline fn Order.rotate(self, place: Size, line: Size) -> Size {
 // The table's claims are written in terms of these definitions, which are never built. They give
 // the order as README.md does.
 
+// How many slots the square has, with those that are past the end of the table.
+pub spec fn Order.positions(self) -> Int { @side * @side * block_size }
+
 pub spec fn Order.fits(self, slot_count: Int) -> Bool {
-  (@side - 1) * (@side - 1) * block_size < slot_count <= @side * @side * block_size
+  (@side - 1) * (@side - 1) * block_size < slot_count <= @positions()
 }
 
 // The slot that comes at this position in the order.

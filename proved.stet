@@ -1,6 +1,7 @@
 // This file is only here for its proofs, and the package's users can't import it. A generic
 // function's claims are checked at the sizes that something calls it with.
 import ./samebytes { Capacity, Table }
+import ./slots
 
 pub type Change<key_size, value_size> =
   | put([u8; key_size], [u8; value_size])
@@ -95,6 +96,7 @@ fn stop_each<key_size, value_size>(
       and entry.value == handed.value
   }
 
+  proof units.visits_each_entry_once()
   var calls = 0, last = Handed<key_size, value_size> {}
   units.each((key, value) => {
     invariant calls <= position
@@ -106,6 +108,8 @@ fn stop_each<key_size, value_size>(
     return (calls, last)
   }
 
+  // Both grow in step, which leads the prover to the loops' invariant.
+  prove calls == slots.call_visit.calls.size
   (calls, none)
 }
 
@@ -122,6 +126,8 @@ fn count_edits<key_size, value_size>(
     value = edited
   })
 
+  // Both grow in step, which leads the prover to the loops' invariant.
+  prove keys.size == slots.call_change.calls.size
   keys.size
 }
 

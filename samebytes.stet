@@ -178,6 +178,7 @@ pub fn Table.each<key_size, value_size, E>(
 
   claim if succeeds { slots.call_visit.calls.size == @size } except [visit]
 
+  proof layout.shuffle_keeps_entries(@slots.cells(), @order)
   @slots.each(@order, visit)
 }
 
@@ -193,7 +194,9 @@ pub fn Table.edit_each(edit self, change: fn([u8; key_size], edit [u8; value_siz
   claim slots.call_change.calls.size == @size except [change]
   claim slots.keeps_edits(@slots.cells(), @slots.count) except [change]
 
+  proof layout.shuffle_keeps_entries(was, @order)
   @slots.edit_each(@order, change)
+  proof layout.values_dont_matter(was, @slots.cells())
 }
 
 // The top half of the key's hash. It's stored so that moving an entry never hashes it again.
@@ -230,6 +233,13 @@ inline fn word_at(key: [u8], at: Size) -> u64 {
   u64(low) | (u64(high) << 32)
 }
 
+// The order of visits has each entry once, and nothing else.
+internal proof fn Table.visits_each_entry_once(self) {
+  claim is_permutation(@visits(), @entries()) and @visits().size == @size
+
+  layout.shuffle_keeps_entries(@slots.cells(), @order)
+}
+
 // The package's main promise. It holds for any two tables, however they came about.
 internal proof fn Table.same_contents_same_bytes(self, other: Table<key_size, value_size>) {
   spec same_contents = every key: [u8; key_size] { @listed(key) == other.listed(key) }
@@ -248,6 +258,7 @@ internal proof fn Table.same_contents_same_bytes(self, other: Table<key_size, va
     @is_within(other)
     other.is_within(self)
     layout.only_one_layout(@slots.cells(), other.slots.cells(), @slots.blank())
+    @order.one_side_fits(other.order, @slots.count)
   } else {
     prove if @slots.cells() == other.slots.cells() { same_contents } by {
       @same_cells_same_list(other)

@@ -293,16 +293,32 @@ pub fn Slots.each<key_size, value_size, E>(
 
   var next = order.first_slot(0)
   for turn in 0..order.turns() {
+    spec start = turn * block_size
+
+    invariant if turn < order.turns() { next == order.block_at(turn) * block_size }
+    invariant call_visit.calls.size == layout.entries_before(shuffled, start)
+
     first = next
     next = @look_ahead(order, turn)
     var full = @full_slots_from(first)
+    spec var from = start
+    proof block_is_marked(@cells(), order, turn, full)
     while full != 0 {
+      invariant start <= from <= start + 64 and marks_full(shuffled, full, start, from)
+      invariant call_visit.calls.size == layout.entries_before(shuffled, from)
+
       offset = masks.first_set_bit(full)
       slot = first + offset
+      proof lowest_bit_is_next(shuffled, full, start, from)
+      proof layout.slot_is_shuffled(@cells(), order, turn, offset)
+      prove slot < @count
       @memory.prefetch(@entry_start(next + offset))
       call_visit(@key_at(slot), @value_at(slot), visit)
       full = masks.clear_first_set_bit(full)
+      spec from = start + offset + 1
     }
+
+    proof no_bits_no_entries(shuffled, start, from)
   }
 }
 
@@ -320,25 +336,52 @@ pub fn Slots.edit_each(edit self, order: Order, change: fn([u8; key_size], edit 
 
   var next = order.first_slot(0)
   for turn in 0..order.turns() {
+    spec start = turn * block_size
+
+    invariant if turn < order.turns() { next == order.block_at(turn) * block_size }
+    invariant layout.edited_before(was, @cells(), order, start)
+    invariant keeps_edits(layout.shuffled(@cells(), order), start)
+    invariant call_change.calls.size == layout.entries_before(shuffled, start)
+
     first = next
     next = @look_ahead(order, turn)
     var full = @full_slots_from(first)
+    spec var from = start
+    proof block_is_marked(was, order, turn, full)
     while full != 0 {
+      invariant start <= from <= start + 64 and marks_full(shuffled, full, start, from)
+      invariant layout.edited_before(was, @cells(), order, from)
+      invariant keeps_edits(layout.shuffled(@cells(), order), from)
+      invariant call_change.calls.size == layout.entries_before(shuffled, from)
+
       offset = masks.first_set_bit(full)
       slot = first + offset
+      spec before = @cells()
+      proof lowest_bit_is_next(shuffled, full, start, from)
+      proof layout.slot_is_shuffled(was, order, turn, offset)
+      proof layout.slot_is_shuffled(before, order, turn, offset)
+      prove slot < @count
       @memory.prefetch(@entry_start(next + offset))
       var value = @value_at(slot)
       call_change(@key_at(slot), edit value, change)
       @set_value(slot, value)
+      proof layout.edit_is_shuffled(before, order, start + offset, @cells()[slot])
       full = masks.clear_first_set_bit(full)
+      spec from = start + offset + 1
     }
+
+    proof no_bits_no_entries(shuffled, start, from)
   }
+
+  proof layout.shuffle_adds_nothing(@cells(), order)
 }
 
 // Returns the first slot of the next turn's block, and asks for its tags. The processor can't guess
 // where that block is. Its entries are asked for one at a time, in step with this turn's, so that a
 // table that's nearly empty doesn't load them all.
 inline fn Slots.look_ahead(self, order: Order, turn: Size) -> Size {
+  claim if turn + 1 < order.turns() { result == order.block_at(turn + 1) * block_size }
+
   first = order.first_slot(min(turn + 1, order.turns() - 1))
   for line in 0..=block_size * tag_size / cache_line {
     @memory.prefetch(first * tag_size + line * cache_line)
@@ -433,7 +476,7 @@ inline fn Slots.entry_at(self, slot: Size) -> edit [u8] {
 
 pub inline fn Slots.key_at(self, slot: Size) -> [u8] {
   require slot < @count
-  claim result == @cells()[slot].key
+  claim result == @cells()[slot].key and result.size == key_size
 
   @entry_at(slot)[..key_size]
 }

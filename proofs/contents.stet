@@ -5,6 +5,7 @@ part of layout
 pub proof fn one_cell_swapped(was: [Cell], now: [Cell], gone: Cell, come: Cell) {
   require is_permutation(now + [gone], was + [come])
   claim entry_count(now) + Int(gone.is_full()) == entry_count(was) + Int(come.is_full())
+  claim tag_sum(now) + gone.tag == tag_sum(was) + come.tag
   claim every cell in now { cell == come or was.has(cell) }
   claim every cell in was { cell == gone or now.has(cell) }
 }
@@ -19,6 +20,7 @@ pub proof fn key_is_gone(was: [Cell], now: [Cell], slot: Int, empty: Cell) {
 pub proof fn values_dont_matter(was: [Cell], now: [Cell]) {
   require only_values_differ(was, now), is_in_order(was)
   claim is_in_order(now) and entry_count(now) == entry_count(was)
+  claim tag_sum(now) == tag_sum(was)
 }
 
 pub proof fn entry_is_next(cells: [Cell], slot: Int) {

@@ -10,6 +10,22 @@ spec fn marks_full(cells: [Cell], mask: u64, first: Int, from: Int) -> Bool {
   }
 }
 
+// A block's mask also describes its turn's part of the shuffled cells.
+proof fn block_is_marked(cells: [Cell], order: Order, turn: Int, mask: u64) {
+  spec first = order.block_at(turn) * block_size
+  spec start = turn * block_size
+
+  require 0 <= turn < order.side * order.side, first >= 0, marks_full(cells, mask, first, first)
+
+  claim marks_full(layout.shuffled(cells, order), mask, start, start)
+
+  prove every bit in 0..64 {
+    has_bit(mask, bit) == layout.shuffled(cells, order)[start + bit].is_full()
+  } by {
+    layout.slot_is_shuffled(cells, order, turn, bit)
+  }
+}
+
 proof fn lowest_bit_is_next(cells: [Cell], mask: u64, first: Int, from: Int) {
   spec slot = first + masks.first_set_bit(mask)
 
