@@ -102,6 +102,8 @@ These are proved for any capacity, seed, keys and values, at the sizes `<0, 3>`,
   stops there and fails too. `edit_each` keeps each edit, and changes only values. Both go in the order
   given above, though for `edit_each` that's proved only up to `call_change`, the helper that calls
   your closure.
+- **Same keys, same order.** Two tables with the same capacity, seed and keys have the same order of
+  visits, whatever their histories and values.
 - **The format.** The number of slots, the places of the bytes, the tags and the homes are as given
   above, and the checksum is the XXH64 of all the bytes. Every slot from a key's home up to its own
   holds a stronger key, empty slots are zeros, and only one layout fits those rules.
@@ -118,13 +120,15 @@ These are only tested:
   of many generated steps, the tests compare the table with a plain list, which works out its bytes in
   that way. They also try every history of ten keys that tie and wrap around, at each capacity up to
   ten. Those tests use some other sizes too.
-- The bytes and checksums don't change between versions. Some are pinned to values from a program in
-  another language, and the first two loads above have to give the first version's checksums.
+- The bytes, checksums and order of visits don't change between versions. Some are pinned to values from
+  a program in another language, and the first two loads above have to give the first version's checksums.
 - Speed, and that keys are spread well. The ten million operations have a time limit. They're checked
   against an array, and their final bytes against a table that was filled in another order.
+- Picking units by the order of visits doesn't crowd the table. Those loads have time limits too, and
+  other tests draw the size and place of the batch, and measure how far keys end up from home.
 
 A capacity that's out of range is checked for when `new` is called. Tables that differ can have the
 same checksum by chance, since it has only 64 bits.
 
-The claims that users rely on are in samebytes.stet and proved.stet. layout.stet defines their terms,
-and proofs/ has the lemmas.
+The claims that users rely on are in samebytes.stet and proved.stet. layout.stet and order.stet define
+their terms, and proofs/ has the lemmas.

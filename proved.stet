@@ -62,6 +62,26 @@ fn peers_agree<key_size, value_size>(
   we.bytes() == they.bytes()
 }
 
+// Two peers whose histories leave them with the same keys visit those in the same order.
+fn peers_share_an_order<key_size, value_size>(
+  capacity: Capacity,
+  seed: u64,
+  ours: [Change<key_size, value_size>],
+  theirs: [Change<key_size, value_size>],
+) -> (Table<key_size, value_size>, Table<key_size, value_size>) {
+  spec same_keys = every key: [u8; key_size] {
+    contents_after(capacity, ours).has(key) == contents_after(capacity, theirs).has(key)
+  }
+
+  claim if same_keys {
+    result.0.visits().map(entry => entry.key) == result.1.visits().map(entry => entry.key)
+  } by {
+    result.0.same_keys_same_order(result.1)
+  }
+
+  (replay(capacity, seed, ours), replay(capacity, seed, theirs))
+}
+
 data Found {}
 
 // The claims on `each` and `edit_each` can't see a caller's closure, but only the helpers that call
@@ -96,6 +116,7 @@ fn stop_each<key_size, value_size>(
       and entry.value == handed.value
   }
 
+  // This also has that lemma proved at every size.
   proof units.visits_each_entry_once()
   var calls = 0, last = Handed<key_size, value_size> {}
   units.each((key, value) => {
@@ -183,6 +204,7 @@ fn check_at_sizes<key_size, value_size>(
 ) {
   use_every_call(edit units, key, value)
   _ = peers_agree<key_size, value_size>(100, 0, [], [])
+  _ = peers_share_an_order<key_size, value_size>(100, 0, [], [])
   _ = (stop_each(units, 0), count_edits(edit units, value), watch_edit(edit units, value, 0))
 }
 

@@ -240,6 +240,21 @@ internal proof fn Table.visits_each_entry_once(self) {
   layout.shuffle_keeps_entries(@slots.cells(), @order)
 }
 
+// Neither the history nor the values have any say in the order of visits.
+internal proof fn Table.same_keys_same_order(self, other: Table<key_size, value_size>) {
+  require @has_setup_of(other)
+  require every key: [u8; key_size] { (@listed(key) is none) == (other.listed(key) is none) }
+
+  claim @visits().map(entry => entry.key) == other.visits().map(entry => entry.key)
+
+  @keys_are_within(other)
+  other.keys_are_within(self)
+  layout.keys_decide_slots(@slots.cells(), other.slots.cells(), @slots.blank())
+  layout.values_dont_matter(@slots.cells(), other.slots.cells())
+  @order.one_side_fits(other.order, @slots.count)
+  layout.values_dont_move_visits(@slots.cells(), other.slots.cells(), @order)
+}
+
 // The package's main promise. It holds for any two tables, however they came about.
 internal proof fn Table.same_contents_same_bytes(self, other: Table<key_size, value_size>) {
   spec same_contents = every key: [u8; key_size] { @listed(key) == other.listed(key) }

@@ -56,6 +56,27 @@ proof fn Table.is_within(self, other: Table<key_size, value_size>) {
   }
 }
 
+proof fn Table.keys_are_within(self, other: Table<key_size, value_size>) {
+  spec cells = @slots.cells()
+
+  require @salt == other.salt
+  require every key: [u8; key_size] { (@listed(key) is none) == (other.listed(key) is none) }
+
+  claim layout.keys_are_within(cells, other.slots.cells())
+
+  prove every slot in 0..cells.size {
+    if cells[slot].is_full() {
+      any cell in other.slots.cells() { cell.has_key(cells[slot].tag, cells[slot].key) }
+    }
+  } by {
+    @slots.key_has_its_size(slot)
+    key: [u8; key_size] = to_array<key_size>(cells[slot].key)
+    prove key == cells[slot].key and (@listed(key) is none) == (other.listed(key) is none)
+    @finds_listed(key)
+    other.finds_listed(key)
+  }
+}
+
 proof fn Table.same_cells_same_list(self, other: Table<key_size, value_size>) {
   require @slots.cells() == other.slots.cells()
   claim every key: [u8; key_size] { @listed(key) == other.listed(key) } by {

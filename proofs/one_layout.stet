@@ -13,6 +13,27 @@ pub proof fn only_one_layout(ours: [Cell], theirs: [Cell], empty: Cell) {
   }
 }
 
+// Whether each key of the first list is somewhere in the second, with any value.
+pub spec fn keys_are_within(ours: [Cell], theirs: [Cell]) -> Bool {
+  every cell in ours {
+    if cell.is_full() {
+      any other in theirs { other.has_key(cell.tag, cell.key) }
+    }
+  }
+}
+
+spec fn without_values(cells: [Cell]) -> [Cell] { cells.map(cell => sought(cell.tag, cell.key)) }
+
+// The layout rule doesn't look at values, so it allows just one layout for any keys.
+pub proof fn keys_decide_slots(ours: [Cell], theirs: [Cell], empty: Cell) {
+  require ours.size == theirs.size, keys_are_within(ours, theirs), keys_are_within(theirs, ours)
+  require is_in_order(ours), is_clean(ours, empty), is_in_order(theirs), is_clean(theirs, empty)
+  claim only_values_differ(ours, theirs)
+
+  only_one_layout(without_values(ours), without_values(theirs), sought(empty.tag, empty.key))
+  prove every slot in 0..ours.size { without_values(ours)[slot] == without_values(theirs)[slot] }
+}
+
 // Two slots with the same key would have the same home, so one would have lost to the other.
 pub proof fn no_key_twice(cells: [Cell], one: Int, other: Int) {
   require is_in_order(cells), 0 <= one < cells.size, 0 <= other < cells.size

@@ -49,3 +49,23 @@ pub proof fn edit_is_shuffled(cells: [Cell], order: Order, position: Int, cell: 
     order.no_slot_twice(other, position)
   }
 }
+
+pub proof fn values_dont_move_visits(ours: [Cell], theirs: [Cell], order: Order) {
+  require only_values_differ(ours, theirs)
+  claim entries(shuffled(ours, order)).map(entry => entry.key)
+    == entries(shuffled(theirs, order)).map(entry => entry.key)
+
+  values_dont_move_entries(shuffled(ours, order), shuffled(theirs, order))
+}
+
+proof fn values_dont_move_entries(ours: [Cell], theirs: [Cell]) {
+  require only_values_differ(ours, theirs)
+  decreases ours.size
+  claim entries(ours).map(entry => entry.key) == entries(theirs).map(entry => entry.key)
+
+  if ours.size > 0 {
+    last = ours.size - 1
+    values_dont_move_entries(ours[..last], theirs[..last])
+    prove ours == ours[..last] + [ours[last]] and theirs == theirs[..last] + [theirs[last]]
+  }
+}
