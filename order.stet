@@ -29,7 +29,6 @@ pub fn Order.new(slot_count: Int) -> Order {
 
   var side = 1
   while side * side * block_size < slot_count {
-    invariant (side - 1) * (side - 1) * block_size < slot_count
     decreases (1 << 13) - side
 
     side += 1

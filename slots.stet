@@ -172,6 +172,8 @@ fn Slots.push_in_around(
     spec carried = Cell { tag: carried_tag, key: carried_key, value: carried_value }
 
     invariant slot < @count and @is_canonical() and @knows_first_gap()
+
+    // The entry that's carried has lost every slot from its home up to this one.
     invariant layout.is_carried_to(@cells(), carried, slot)
     invariant is_permutation(@cells() + [carried], old @cells() + [Cell { tag, key, value }])
     invariant layout.entry_count(@cells()) < @count - 1
@@ -304,14 +306,12 @@ pub fn Slots.each<key_size, value_size, E>(
     spec var from = start
     proof block_is_marked(@cells(), order, turn, full)
     while full != 0 {
-      invariant start <= from <= start + 64 and marks_full(shuffled, full, start, from)
       invariant call_visit.calls.size == layout.entries_before(shuffled, from)
 
       offset = masks.first_set_bit(full)
       slot = first + offset
       proof lowest_bit_is_next(shuffled, full, start, from)
       proof layout.slot_is_shuffled(@cells(), order, turn, offset)
-      prove slot < @count
       @memory.prefetch(@entry_start(next + offset))
       call_visit(@key_at(slot), @value_at(slot), visit)
       full = masks.clear_first_set_bit(full)

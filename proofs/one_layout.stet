@@ -31,7 +31,6 @@ pub proof fn keys_decide_slots(ours: [Cell], theirs: [Cell], empty: Cell) {
   claim only_values_differ(ours, theirs)
 
   only_one_layout(without_values(ours), without_values(theirs), sought(empty.tag, empty.key))
-  prove every slot in 0..ours.size { without_values(ours)[slot] == without_values(theirs)[slot] }
 }
 
 // Two slots with the same key would have the same home, so one would have lost to the other.

@@ -21,8 +21,6 @@ proof fn block_is_marked(cells: [Cell], order: Order, turn: Int, mask: u64) {
 
   prove every bit in 0..64 {
     has_bit(mask, bit) == layout.shuffled(cells, order)[start + bit].is_full()
-  } by {
-    layout.slot_is_shuffled(cells, order, turn, bit)
   }
 }
 

@@ -25,14 +25,11 @@ proof fn Order.turn_is_recovered(self, turn: Int) {
   require 0 <= turn < @side * @side
   claim 0 <= @block_at(turn) < @side * @side and @turn_of(@block_at(turn)) == turn
 
-  prove 0 <= turn / @side < @side
-
   row = (turn / @side + @shift(turn % @side)) % @side
   column = (turn % @side + @shift(@side + row)) % @side
   rotates_back(@side, turn / @side, @shift(turn % @side))
   rotates_back(@side, turn % @side, @shift(@side + row))
   row_and_column(@side, row, column)
-  prove @block_at(turn) == row * @side + column by { unfold @block_at(turn) }
 }
 
 pub proof fn Order.no_slot_twice(self, one: Int, other: Int) {
@@ -41,6 +38,8 @@ pub proof fn Order.no_slot_twice(self, one: Int, other: Int) {
   claim one == other or @slot_at(one) != @slot_at(other)
 
   @turn_is_recovered(one / block_size)
+
+  // If the two had the same block, undoing the shuffle would give them the same turn.
   @turn_is_recovered(other / block_size)
 }
 
@@ -54,6 +53,7 @@ pub proof fn Order.has_every_slot(self) {
     @no_slot_twice(one, one)
   }
 
+  // They all differ, so there are enough of them to fill the square.
   prove every one in 0..@positions() {
     every other in 0..@positions() { one == other or slots[one] != slots[other] }
   } by {
@@ -73,9 +73,7 @@ proof fn fills_range(numbers: [Int]) {
   if numbers.size > 0 {
     pigeonhole_in_range(numbers, number => number, 0, numbers.size)
     at = numbers.find(numbers.size - 1) else 0
-    prove numbers[at] == numbers.size - 1
     fills_range(numbers.without(at))
-    prove range_list(0, numbers.size) == range_list(0, numbers.size - 1) + [numbers.size - 1]
   }
 }
 

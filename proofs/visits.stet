@@ -11,9 +11,7 @@ pub proof fn shuffle_keeps_entries(cells: [Cell], order: Order) {
   padding = range_list(cells.size, order.positions()).map(_ => blank(0, 0))
   order.has_every_slot()
   permutation_map(slots, all, slot => cell_at(cells, slot))
-  prove shuffled(cells, order) == slots.map(slot => cell_at(cells, slot)) by {
-    unfold shuffled(cells, order)
-  }
+  prove shuffled(cells, order) == slots.map(slot => cell_at(cells, slot))
 
   prove all.map(slot => cell_at(cells, slot)) == cells + padding
   prove entries(padding) == []
