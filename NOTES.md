@@ -1,7 +1,10 @@
 # Notes
 
 ## Open questions about the spec
-None.
+- Does rule 6 cover a game that picks only the last few units visited? It's assumed not. The table
+  doesn't crowd, but the game's closure is handed all 100,000 units in every round, whatever the
+  order, which takes about a millisecond. So ten million operations take about 50 s with the last
+  100. Only a new call, such as one that visits backward, could avoid that.
 
 ## What must always hold
 1. Two peers who hold the same units have the same bytes, however they came by them. Nothing that
@@ -24,7 +27,6 @@ None.
 - The table needn't resist a cheat who chooses keys or values, and README.md has to keep saying that
   it doesn't. Rule 6 doesn't cover a cheat's keys.
 - A checksum, `each` and `edit_each` look at every slot, so their time goes by the capacity and not by
-  the size. An `each` that's stopped only pays for the slots that it has passed. So picking the last
-  few units costs a whole pass each time, which rule 6 doesn't count as one operation.
+  the size. An `each` that's stopped only pays for the slots that it has passed.
 - A key or a value may have no bytes. A table with empty values is a set.
 - A capacity below 0 or above 2^31 is the caller's mistake, and panics. A capacity of 0 is allowed.

@@ -77,15 +77,17 @@ order of the slots, so their peers can't play with these, though the bytes are t
 
 ## Speed
 These times are for a hundred thousand units with 8-byte keys and 16-byte values, on one core of a
-shared Xeon server. With room for 150,000, the table takes 5.6 MB.
+busy shared Xeon server. With room for 150,000, the table takes 5.6 MB.
 
 | Load | Time | Program |
 |-|-|-|
-| Fifty million random lookups, puts and removals | 1.7 to 2.2 s | test/game_loads.stet |
-| A match of 3,000 ticks. Each edits every unit, rewrites 10,000, replaces 1,000 and takes the checksum | 3.1 to 4.3 s | test/game_loads.stet |
-| Ten million random operations with each answer checked, even in a full table | 0.4 to 0.6 s | test/ten_million.stet |
+| Fifty million random lookups, puts and removals | 2.5 to 3.4 s | test/game_loads.stet |
+| A match of 3,000 ticks. Each edits every unit, rewrites 10,000, replaces 1,000 and takes the checksum | 4.2 to 7.2 s | test/game_loads.stet |
+| Ten million random operations with each answer checked, even in a full table | 0.7 to 0.9 s | test/ten_million.stet |
+| Ten million operations that keep replacing the first 1 to 30,000 units visited, or the last 10,000 | 0.6 to 1.3 s | test/picked_by_visits.stet |
 
-The checksum is about a third of a tick. To time a program, run
+The checksum is about a third of a tick. A whole pass of `each` takes about a millisecond, and one
+that's stopped only pays for the slots that it has passed. To time a program, run
 `stet build test/game_loads.stet -o tmp/bench && tmp/bench`.
 
 ## What's proved, and what's tested
@@ -100,7 +102,7 @@ These are proved for any capacity, seed, keys and values, at the sizes `<0, 3>`,
   nothing, and nor does a `remove` that returns none.
 - **Visits.** `each` and `edit_each` hand your closure every entry once. If the closure fails, `each`
   stops there and fails too. `edit_each` keeps each edit, and changes only values. Both go in the order
-  given above, though for `edit_each` that's proved only up to `call_change`, the helper that calls
+  of visits given above, though for `edit_each` that's proved only up to `call_change`, the helper that calls
   your closure.
 - **Same keys, same order.** Two tables with the same capacity, seed and keys have the same order of
   visits, whatever their histories and values.
@@ -120,8 +122,9 @@ These are only tested:
   of many generated steps, the tests compare the table with a plain list, which works out its bytes in
   that way. They also try every history of ten keys that tie and wrap around, at each capacity up to
   ten. Those tests use some other sizes too.
-- The bytes, checksums and order of visits don't change between versions. Some are pinned to values from
-  a program in another language, and the first two loads above have to give the first version's checksums.
+- The bytes, checksums and order of visits don't change between versions. Some are pinned to values
+  from a program in another language, and the first two loads above have to give the first version's
+  checksums.
 - Speed, and that keys are spread well. The ten million operations have a time limit. They're checked
   against an array, and their final bytes against a table that was filled in another order.
 - Picking units by the order of visits doesn't crowd the table. Those loads have time limits too, and
