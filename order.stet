@@ -37,6 +37,9 @@ pub fn Order.new(slot_count: Int) -> Order {
   Order { side }
 }
 
+// The order that the same slots have when they're all empty.
+pub inline fn Order.emptied(self) -> Order { Order { side: @side } }
+
 pub inline fn Order.add_tag(edit self, tag: u32) { @tag_sum = @tag_sum +% u64(tag) }
 
 pub inline fn Order.remove_tag(edit self, tag: u32) { @tag_sum = @tag_sum -% u64(tag) }

@@ -44,6 +44,22 @@ pub fn PlainTable.bytes(self) -> List<u8> {
   tags.flat_map(tag => tag.le_bytes().list()) + entries.flatten()
 }
 
+// The table with this setup that has these bytes, if there is one. It puts in whatever entries it
+// finds there, and sees whether that gives the same bytes.
+pub fn PlainTable.with_bytes(self, bytes: [u8], key_size: Int) -> PlainTable? {
+  var other = PlainTable { ..self, entries: [] }
+  if bytes.size != other.bytes().size { return none }
+  slot_count = bytes.size / (4 + @entry_size)
+  for slot in 0..slot_count {
+    entry = bytes[4 * slot_count + slot * @entry_size..][..@entry_size]
+    if bytes.load_le32(4 * slot) != 0 and not other.put(entry[..key_size], entry[key_size..]) {
+      return none
+    }
+  }
+
+  if other.bytes() == bytes { other } else { none }
+}
+
 // Each key followed by its value, in the order of visits that README.md gives.
 pub fn PlainTable.visits(self) -> List<List<u8>> {
   (tags, entries) = @slots()

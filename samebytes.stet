@@ -10,6 +10,7 @@ import xxh
 import ./layout { Cell }
 import ./order { Order }
 import ./slots { Slots, empty_tag, to_array }
+import ./snapshot { Snapshot }
 
 // A tag has 32 bits and picks its key's home, so a table can't use more than 2^32 slots.
 pub const max_capacity = 1 << 31
@@ -38,6 +39,20 @@ pub data Full {}
 
 Full is Shown {
   fn text(self) -> Text { "the table is full" }
+}
+
+// The bytes to load are too long or too short.
+pub data WrongLength {}
+
+WrongLength is Shown {
+  fn text(self) -> Text { "the bytes have the wrong length" }
+}
+
+// The bytes to load have the right length, but no table with this setup could have given them.
+pub data BadContents {}
+
+BadContents is Shown {
+  fn text(self) -> Text { "the bytes have bad contents" }
 }
 
 // Makes an empty table. The seed chooses the hash function, so all peers need the same one.
@@ -197,6 +212,30 @@ pub fn Table.edit_each(edit self, change: fn([u8; key_size], edit [u8; value_siz
   proof layout.shuffle_keeps_entries(was, @order)
   @slots.edit_each(@order, change)
   proof layout.values_dont_matter(was, @slots.cells())
+}
+
+// Replaces all that the table holds. It accepts exactly the bytes that a table with its sizes,
+// capacity and seed could have, and changes nothing if it refuses them.
+pub fn Table.load(edit self, bytes: [u8]) fails WrongLength | BadContents {
+  if bytes.size != @slots.memory.size { fail WrongLength {} }
+  snapshot = Snapshot<key_size, value_size> { count: @slots.count, memory: bytes }
+  if not snapshot.is_canonical() { fail BadContents {} }
+
+  var size = 0, order = @order.emptied()
+  for slot in 0..snapshot.count {
+    tag = snapshot.tag_at(slot)
+    if tag != empty_tag {
+      if tag != tag_of(@salt, to_array<key_size>(snapshot.key_at(slot))) { fail BadContents {} }
+      order.add_tag(tag)
+      size += 1
+    }
+  }
+
+  if size > @capacity { fail BadContents {} }
+
+  @slots.load(bytes)
+  @order = order
+  @size = size
 }
 
 // The top half of the key's hash. It's stored so that moving an entry never hashes it again.

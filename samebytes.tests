@@ -219,14 +219,14 @@ fn total_probe_length(units: Table<4, 0>) -> Int {
   for slot in 0..units.slots.count {
     tag = units.slots.tag_at(slot)
     if tag != empty_tag {
-      total += (slot - home_in(units, tag)).floor_mod(units.slots.count)
+      total += (slot - home_of(units, tag)).floor_mod(units.slots.count)
     }
   }
 
   total
 }
 
-fn home_in(units: Table<4, 0>, tag: u32) -> Int { Int(~tag) * units.slots.count / (1 << 32) }
+fn home_of(units: Table<4, 0>, tag: u32) -> Int { Int(~tag) * units.slots.count / (1 << 32) }
 
 // In a full table with a random hash, keys are 1.5 slots from home on average, and the farthest is
 // about 10. Crowding makes those hundreds. The few keys that wrap around go further whatever the
@@ -234,7 +234,7 @@ fn home_in(units: Table<4, 0>, tag: u32) -> Int { Int(~tag) * units.slots.count 
 fn expect_short_probes(units: Table<4, 0>) {
   for slot in 0..units.slots.count {
     tag = units.slots.tag_at(slot)
-    if tag != empty_tag { expect slot - home_in(units, tag) <= 50 }
+    if tag != empty_tag { expect slot - home_of(units, tag) <= 50 }
   }
 
   expect total_probe_length(units) <= 3 * units.size
@@ -307,7 +307,7 @@ test "copying units in the order of visits doesn't crowd a table like their own"
 }
 
 // A step's first number picks one of a few keys, so that steps often name the same one.
-type Step = put(u8, u8) | remove(u8) | add_to_each(u8)
+type Step = put(u8, u8) | remove(u8) | add_to_each(u8) | load(u32, u8)
 type SmallCapacity = Int where 0 <= it <= 12
 
 // Takes the steps in a real table and a plain one, and compares everything after each.
@@ -332,6 +332,10 @@ fn compare<key_size, value_size>(take start: PlainTable, keys: [[u8; key_size]],
         real.edit_each((key, edit value) => add_to(edit value, amount, key))
         for edit entry in plain.entries { add_to(edit entry.value, amount, entry.key) }
       }
+      :load(picks, fill) => {
+        plain = peer_of<key_size, value_size>(plain, keys, picks, fill)
+        real.load(plain.bytes())
+      }
     }
 
     bytes = plain.bytes()
@@ -349,6 +353,21 @@ fn compare<key_size, value_size>(take start: PlainTable, keys: [[u8; key_size]],
 
     expect visited.map(entry => entry.key + entry.value) == plain.visits()
   }
+}
+
+// A table with the same setup, and as many as fit of the keys whose bits are set.
+fn peer_of<key_size, value_size>(
+  plain: PlainTable,
+  keys: [[u8; key_size]],
+  picks: u32,
+  fill: u8,
+) -> PlainTable {
+  var peer = PlainTable { ..plain, entries: [] }
+  for n, key in keys {
+    if (picks >> n) & 1 == 1 { _ = peer.put(key, counting_from<value_size>(fill +% u8(n))) }
+  }
+
+  peer
 }
 
 fn add_to(edit value: [u8], amount: u8, key: [u8]) {

@@ -17,7 +17,7 @@ import ./order { Order, block_size }
 
 // A slot has a tag and an entry, which is a key and then a value. Both are all zeros if it's empty.
 // All the tags come first, so that a probe reads little memory, and then all the entries.
-const tag_size = 4
+pub const tag_size = 4
 pub const empty_tag: u32 = 0
 
 const cache_line = 64
@@ -40,6 +40,16 @@ pub fn Slots.new(count: SlotCount) -> Slots<key_size, value_size> {
   claim every cell in result.cells() { cell == result.blank() }
 
   Slots { count, memory: List.filled(count * (tag_size + key_size + value_size), u8(0)) }
+}
+
+// Replaces every slot. The caller has checked that the new ones keep the rule, and that one is
+// empty.
+internal fn Slots.load(edit self, memory: [u8]) {
+  require memory.size == @memory.size
+
+  @memory.copy_from(memory)
+  @first_gap = 0
+  while @tag_at(@first_gap) != empty_tag { @first_gap = @after(@first_gap) }
 }
 
 // Returns the first slot from the key's home that doesn't hold a stronger key, and whether the key
@@ -434,18 +444,20 @@ simd fn Slots.full_slots_from(self, first: Size) -> u64 {
 }
 
 // The priority rule. The larger tag wins, so any key beats an empty slot, and keys break a tie.
-inline fn is_stronger(tag: u32, key: [u8], other_tag: u32, other_key: [u8]) -> Bool {
+pub inline fn is_stronger(tag: u32, key: [u8], other_tag: u32, other_key: [u8]) -> Bool {
   tag > other_tag or (tag == other_tag and key != other_key and other_key.less(key))
 }
 
 // Stronger keys have earlier homes. Apart from the few keys that wrap around, that keeps each run
 // of full slots in order of home, as Robin Hood hashing does, so a miss costs about what a hit
 // does.
-inline fn Slots.home_of(self, tag: u32) -> Size {
-  claim result == layout.home(@count, tag)
+pub inline fn home_in(count: SlotCount, tag: u32) -> Size {
+  claim result == layout.home(count, tag)
 
-  Int((u64(~tag) * u64(@count)) >> 32)
+  Int((u64(~tag) * u64(count)) >> 32)
 }
+
+inline fn Slots.home_of(self, tag: u32) -> Size { home_in(@count, tag) }
 
 inline fn Slots.after(self, slot: Size) -> Size {
   if slot + 1 < @count { slot + 1 } else { 0 }
