@@ -80,6 +80,20 @@ pub fn PlainTable.visits(self) -> List<List<u8>> {
   visits
 }
 
+pub fn PlainTable.part_of(self, key: [u8], parts: Int) -> Int {
+  ((0xffff_ffff - Int(@tag(key))) * parts) >> 32
+}
+
+pub fn PlainTable.part_bytes(self, number: Int, parts: Int) -> List<u8> {
+  units = @entries.filter(entry => @part_of(entry.key, parts) == number)
+  var bytes = u32(units.size).le_bytes().list()
+  for entry in reverse units.sorted_by(entry => (@tag(entry.key), entry.key[..])) {
+    bytes += entry.key + entry.value
+  }
+
+  bytes
+}
+
 pub fn PlainTable.tag(self, key: [u8]) -> u32 {
   var hash = @salt()
   for word in key.chunks(8) { hash = splitmix.mix(hash ^ word.load_le64_padded()) }

@@ -9,11 +9,15 @@ import splitmix
 import xxh
 import ./layout { Cell }
 import ./order { Order }
+import ./parts { Part }
 import ./slots { Slots, empty_tag, to_array }
 import ./snapshot { Snapshot }
 
 // A tag has 32 bits and picks its key's home, so a table can't use more than 2^32 slots.
 pub const max_capacity = 1 << 31
+
+// The most parts that a table can be viewed as.
+pub const max_parts = parts.max_parts
 
 pub type Capacity = Int where 0 <= it <= max_capacity
 
@@ -53,6 +57,20 @@ pub data BadContents {}
 
 BadContents is Shown {
   fn text(self) -> Text { "the bytes have bad contents" }
+}
+
+// The number of parts isn't from 1 to `max_parts`, or there's no part with that number.
+pub data OutOfRange {}
+
+OutOfRange is Shown {
+  fn text(self) -> Text { "the part or the number of parts is out of range" }
+}
+
+// The answer doesn't fit in the space that the caller provided.
+pub data TooLittleSpace {}
+
+TooLittleSpace is Shown {
+  fn text(self) -> Text { "there's too little space" }
 }
 
 // Makes an empty table. The seed chooses the hash function, so all peers need the same one.
@@ -236,6 +254,23 @@ pub fn Table.load(edit self, bytes: [u8]) fails WrongLength | BadContents {
   @slots.load(bytes)
   @order = order
   @size = size
+}
+
+// How many bytes a part has, when the table is viewed as `part_count` parts.
+pub fn Table.part_size(self, number: Int, part_count: Int) -> Size fails OutOfRange {
+  part = Part.new(number, part_count) else fail OutOfRange {}
+  parts.size_of<key_size, value_size>(u32(part.count_in(@slots)))
+}
+
+// Writes a part's bytes at the start of the space, and returns how many there are. If it fails, it
+// writes nothing.
+pub fn Table.write_part(self, number: Int, part_count: Int, edit space: [u8]) -> Size
+    fails OutOfRange | TooLittleSpace {
+  part = Part.new(number, part_count) else fail OutOfRange {}
+  size = parts.size_of<key_size, value_size>(u32(part.count_in(@slots)))
+  if space.size < size { fail TooLittleSpace {} }
+  part.write(@slots, edit space[..size])
+  size
 }
 
 // The top half of the key's hash. It's stored so that moving an entry never hashes it again.

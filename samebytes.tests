@@ -353,6 +353,22 @@ fn compare<key_size, value_size>(take start: PlainTable, keys: [[u8; key_size]],
 
     expect visited.map(entry => entry.key + entry.value) == plain.visits()
   }
+
+  for part_count in [1, 2, 5, 16] { compare_parts(real, plain, part_count) }
+}
+
+fn compare_parts<key_size, value_size>(
+  real: Table<key_size, value_size>,
+  plain: PlainTable,
+  part_count: Int,
+) {
+  for number in 0..part_count {
+    bytes = plain.part_bytes(number, part_count)
+    var space = List.filled(bytes.size + 1, u8(7))
+    expect real.part_size(number, part_count) == bytes.size
+    expect real.write_part(number, part_count, edit space) == bytes.size
+    expect space == bytes + [u8(7)]
+  }
 }
 
 // A table with the same setup, and as many as fit of the keys whose bits are set.

@@ -486,6 +486,13 @@ inline fn Slots.entry_at(self, slot: Size) -> edit [u8] {
   @memory[start..start + key_size + value_size]
 }
 
+// A slot's key and then its value.
+pub inline fn Slots.unit_at(self, slot: Size) -> [u8] {
+  require slot < @count
+
+  @entry_at(slot)
+}
+
 pub inline fn Slots.key_at(self, slot: Size) -> [u8] {
   require slot < @count
   claim result == @cells()[slot].key and result.size == key_size

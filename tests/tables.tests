@@ -34,3 +34,13 @@ pub fn expect_same<key_size, value_size>(
   expect ours.bytes() == theirs.bytes()
   expect visits(ours) == visits(theirs)
 }
+
+pub fn part_bytes<key_size, value_size>(
+  units: Table<key_size, value_size>,
+  number: Int,
+  part_count: Int,
+) -> List<u8> {
+  var bytes = List.filled(units.part_size(number, part_count), u8(0))
+  expect units.write_part(number, part_count, edit bytes) == bytes.size
+  bytes
+}

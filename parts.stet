@@ -1,0 +1,93 @@
+// A part of a table is the keys whose tags are in some range. Peers on every version have to agree
+// on the parts and their bytes, so none of that may ever change.
+//
+// Stronger keys have earlier homes, so a part's keys are close together and already in order, apart
+// from those that wrapped around. To put those in order too, this module goes by places and not by
+// slots. The places go around the table twice, and a key that wrapped is on the second lap.
+
+import ./slots { Slots, empty_tag, home_in }
+
+pub const max_parts = 1 << 16
+
+// A part's bytes begin with the number of its units.
+pub const count_size = 4
+
+pub type Part { strongest: u32, weakest: u32 } where weakest > empty_tag
+
+// Returns none if either number is out of range.
+pub fn Part.new(number: Int, parts: Int) -> Part? {
+  if not (0 <= number < parts <= max_parts) { return none }
+  Part {
+    strongest: u32(0xffff_ffff - tags_before(number, parts)),
+    weakest: u32(max((1 << 32) - tags_before(number + 1, parts), 1)),
+  }
+}
+
+// How many tags belong to the parts before this one.
+fn tags_before(number: Size, parts: Size) -> Int {
+  require number <= parts, 1 <= parts <= max_parts
+
+  (number * (1 << 32) + parts - 1) / parts
+}
+
+pub inline fn Part.has(self, tag: u32) -> Bool { @weakest <= tag <= @strongest }
+
+pub inline fn size_of<key_size, value_size>(unit_count: u32) -> Size {
+  count_size + Int(unit_count) * (key_size + value_size)
+}
+
+pub fn Part.count_in<key_size, value_size>(self, slots: Slots<key_size, value_size>) -> Size {
+  (first, end) = @places_in(slots)
+  var count = 0
+  for place in first..end { count += Int(@is_at(slots, place)) }
+  count
+}
+
+// Fills the space, which is exactly as long as the part's bytes.
+pub fn Part.write<key_size, value_size>(
+  self,
+  slots: Slots<key_size, value_size>,
+  edit space: [u8],
+) {
+  (first, end) = @places_in(slots)
+  var count = 0
+  for place in first..end {
+    if @is_at(slots, place) {
+      start = count_size + count * (key_size + value_size)
+      space[start..start + key_size + value_size].copy_from(
+        slots.unit_at(slot_of(slots.count, place))
+      )
+      count += 1
+    }
+  }
+
+  space.store_le32(0, u32(count))
+}
+
+// A range of places that has all of the part's keys. None of them was pushed past a weaker tag.
+fn Part.places_in<key_size, value_size>(self, slots: Slots<key_size, value_size>) -> (Size, Size) {
+  first = home_in(slots.count, @strongest)
+  for end in home_in(slots.count, @weakest)..2 * slots.count {
+    if slots.tag_at(slot_of(slots.count, end)) < @weakest { return (first, end) }
+  }
+
+  (first, 2 * slots.count)
+}
+
+// Whether one of the part's keys is at this place.
+inline fn Part.is_at<key_size, value_size>(
+  self,
+  slots: Slots<key_size, value_size>,
+  place: Size,
+) -> Bool {
+  require place < 2 * slots.count
+
+  slot = slot_of(slots.count, place)
+  tag = slots.tag_at(slot)
+  has_wrapped = slot < home_in(slots.count, tag)
+  @has(tag) and has_wrapped == (place >= slots.count)
+}
+
+inline fn slot_of(count: Size, place: Size) -> Size {
+  if place < count { place } else { place - count }
+}
