@@ -5,6 +5,7 @@
 // from those that wrapped around. To put those in order too, this module goes by places and not by
 // slots. The places go around the table twice, and a key that wrapped is on the second lap.
 
+import xxh
 import ./slots { Slots, empty_tag, home_in }
 
 pub const max_parts = 1 << 16
@@ -14,9 +15,9 @@ pub const count_size = 4
 
 pub type Part { strongest: u32, weakest: u32 } where weakest > empty_tag
 
-// Returns none if either number is out of range.
-pub fn Part.new(number: Int, parts: Int) -> Part? {
-  if not (0 <= number < parts <= max_parts) { return none }
+pub fn Part.new(number: Size, parts: Size) -> Part {
+  require number < parts <= max_parts
+
   Part {
     strongest: u32(0xffff_ffff - tags_before(number, parts)),
     weakest: u32(max((1 << 32) - tags_before(number + 1, parts), 1)),
@@ -62,6 +63,18 @@ pub fn Part.write<key_size, value_size>(
   }
 
   space.store_le32(0, u32(count))
+}
+
+// The hash of the bytes that `write` would give, with no space to put them in.
+pub fn Part.checksum<key_size, value_size>(self, slots: Slots<key_size, value_size>) -> u64 {
+  (first, end) = @places_in(slots)
+  var hash = xxh.Xxh64.new()
+  hash.add(u32(@count_in(slots)).le_bytes())
+  for place in first..end {
+    if @is_at(slots, place) { hash.add(slots.unit_at(slot_of(slots.count, place))) }
+  }
+
+  hash.digest()
 }
 
 // A range of places that has all of the part's keys. None of them was pushed past a weaker tag.

@@ -256,9 +256,20 @@ pub fn Table.load(edit self, bytes: [u8]) fails WrongLength | BadContents {
   @size = size
 }
 
+// Views the table as `part_count` parts, and writes the XXH64 hash of each one's bytes at the start
+// of the space. If it fails, it writes nothing.
+pub fn Table.part_checksums(self, part_count: Int, edit space: [u64])
+    fails OutOfRange | TooLittleSpace {
+  if not (1 <= part_count <= max_parts) { fail OutOfRange {} }
+  if space.size < part_count { fail TooLittleSpace {} }
+  for number in 0..part_count {
+    space[number] = Part.new(number, part_count).checksum(@slots)
+  }
+}
+
 // How many bytes a part has, when the table is viewed as `part_count` parts.
 pub fn Table.part_size(self, number: Int, part_count: Int) -> Size fails OutOfRange {
-  part = Part.new(number, part_count) else fail OutOfRange {}
+  part = checked_part(number, part_count)
   parts.size_of<key_size, value_size>(u32(part.count_in(@slots)))
 }
 
@@ -266,11 +277,17 @@ pub fn Table.part_size(self, number: Int, part_count: Int) -> Size fails OutOfRa
 // writes nothing.
 pub fn Table.write_part(self, number: Int, part_count: Int, edit space: [u8]) -> Size
     fails OutOfRange | TooLittleSpace {
-  part = Part.new(number, part_count) else fail OutOfRange {}
+  part = checked_part(number, part_count)
   size = parts.size_of<key_size, value_size>(u32(part.count_in(@slots)))
   if space.size < size { fail TooLittleSpace {} }
   part.write(@slots, edit space[..size])
   size
+}
+
+// A peer may have sent these numbers, so they may be anything.
+fn checked_part(number: Int, part_count: Int) -> Part fails OutOfRange {
+  if not (0 <= number < part_count <= max_parts) { fail OutOfRange {} }
+  Part.new(number, part_count)
 }
 
 // The top half of the key's hash. It's stored so that moving an entry never hashes it again.

@@ -362,8 +362,11 @@ fn compare_parts<key_size, value_size>(
   plain: PlainTable,
   part_count: Int,
 ) {
+  var checksums = List.filled(part_count, u64(0))
+  real.part_checksums(part_count, edit checksums)
   for number in 0..part_count {
     bytes = plain.part_bytes(number, part_count)
+    expect checksums[number] == xxh.xxh64(bytes)
     var space = List.filled(bytes.size + 1, u8(7))
     expect real.part_size(number, part_count) == bytes.size
     expect real.write_part(number, part_count, edit space) == bytes.size

@@ -2,7 +2,7 @@ import codec
 import samebytes { OutOfRange, Table, TooLittleSpace }
 import xxh
 import ../plain { PlainTable }
-import ./tables { large, part_bytes, small }
+import ./tables { checksums, large, part_bytes, small }
 
 test "a part has its units from strongest to weakest, whichever slots they were pushed to" {
   ann = small([1, 2, 3, 4])
@@ -57,4 +57,26 @@ test "keys on either side of the edge between two parts go to the right one" (
   for near in [0, number - 1, number, part_count - 1] {
     expect part_bytes(real, near, part_count) == plain.part_bytes(near, part_count)
   }
+}
+
+test "the parts have the published checksums" {
+  ann = large(0, 100_000)
+  expect checksums(ann, 1024)[99] == 17_992_452_438_440_164_534
+  expect checksums(ann, 1) == [10_427_016_482_028_674_838]
+  expect checksums(small([1, 2, 3, 4]), 2)[1] == 2_216_445_818_249_088_783
+  for part_count in [1, 1024, 65_536] {
+    expect checksums(large(0, 0), part_count).all(sum => sum == 4_246_796_580_750_024_372)
+  }
+}
+
+test "checksums go at the start of their space, and a refusal writes none" {
+  var ann = small([1, 2, 3, 4]), space = [u64(7); 3]
+  for part_count in [0, -1, 65_537, Int.min_value(), Int.max_value()] {
+    expect ann.part_checksums(part_count, edit space) fails OutOfRange {}
+  }
+
+  expect ann.part_checksums(4, edit space) fails TooLittleSpace {}
+  expect space == [7; 3]
+  ann.part_checksums(2, edit space)
+  expect space[..2] == checksums(ann, 2) and space[2] == 7
 }

@@ -44,3 +44,12 @@ pub fn part_bytes<key_size, value_size>(
   expect units.write_part(number, part_count, edit bytes) == bytes.size
   bytes
 }
+
+pub fn checksums<key_size, value_size>(
+  units: Table<key_size, value_size>,
+  part_count: Size,
+) -> List<u64> {
+  var sums = List.filled(part_count, u64(0))
+  units.part_checksums(part_count, edit sums)
+  sums
+}
