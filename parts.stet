@@ -6,7 +6,7 @@
 // slots. The places go around the table twice, and a key that wrapped is on the second lap.
 
 import xxh
-import ./slots { Slots, empty_tag, home_in }
+import ./slots { Slots, empty_tag, home_in, to_array }
 
 pub const max_parts = 1 << 16
 
@@ -33,8 +33,22 @@ fn tags_before(number: Size, parts: Size) -> Int {
 
 pub inline fn Part.has(self, tag: u32) -> Bool { @weakest <= tag <= @strongest }
 
+// What's left of the part without the tags that are stronger than this one.
+pub inline fn Part.from(self, tag: u32) -> Part { Part { ..self, strongest: tag } }
+
 pub inline fn size_of<key_size, value_size>(unit_count: u32) -> Size {
   count_size + Int(unit_count) * (key_size + value_size)
+}
+
+// The key and the value of a unit in a part's bytes.
+pub inline fn unit_in<key_size, value_size>(
+  bytes: [u8],
+  index: Size,
+) -> ([u8; key_size], [u8; value_size]) {
+  require count_size + (index + 1) * (key_size + value_size) <= bytes.size
+
+  unit = bytes[count_size + index * (key_size + value_size)..][..key_size + value_size]
+  (to_array(unit[..key_size]), to_array(unit[key_size..]))
 }
 
 pub fn Part.count_in<key_size, value_size>(self, slots: Slots<key_size, value_size>) -> Size {
@@ -42,6 +56,18 @@ pub fn Part.count_in<key_size, value_size>(self, slots: Slots<key_size, value_si
   var count = 0
   for place in first..end { count += Int(@is_at(slots, place)) }
   count
+}
+
+pub fn Part.strongest_slot<key_size, value_size>(
+  self,
+  slots: Slots<key_size, value_size>,
+) -> Size? {
+  (first, end) = @places_in(slots)
+  for place in first..end {
+    if @is_at(slots, place) { return slot_of(slots.count, place) }
+  }
+
+  none
 }
 
 // Fills the space, which is exactly as long as the part's bytes.

@@ -94,6 +94,16 @@ pub fn PlainTable.part_bytes(self, number: Int, parts: Int) -> List<u8> {
   bytes
 }
 
+// Takes a peer's units for one part. Returns false if there's no room.
+pub fn PlainTable.take_part(edit self, peer: PlainTable, number: Int, parts: Int) -> Bool {
+  entries = @entries.filter(entry => @part_of(entry.key, parts) != number)
+    + peer.entries.filter(entry => @part_of(entry.key, parts) == number)
+
+  if entries.size > @capacity { return false }
+  @entries = entries
+  true
+}
+
 pub fn PlainTable.tag(self, key: [u8]) -> u32 {
   var hash = @salt()
   for word in key.chunks(8) { hash = splitmix.mix(hash ^ word.load_le64_padded()) }

@@ -10,7 +10,7 @@ import xxh
 import ./layout { Cell }
 import ./order { Order }
 import ./parts { Part }
-import ./slots { Slots, empty_tag, to_array }
+import ./slots { Slots, empty_tag, is_stronger, to_array }
 import ./snapshot { Snapshot }
 
 // A tag has 32 bits and picks its key's home, so a table can't use more than 2^32 slots.
@@ -38,7 +38,7 @@ pub type Table<key_size, value_size> {
   }
   claim every method { @has_setup_of(old self) }
 
-// The key is new, and the table already holds as many entries as its capacity.
+// The table would end up with more entries than its capacity.
 pub data Full {}
 
 Full is Shown {
@@ -282,6 +282,51 @@ pub fn Table.write_part(self, number: Int, part_count: Int, edit space: [u8]) ->
   if space.size < size { fail TooLittleSpace {} }
   part.write(@slots, edit space[..size])
   size
+}
+
+// Replaces the units of one part with those in its bytes. It fails for the first reason that
+// applies, in the order that they're listed, and then changes nothing.
+pub fn Table.load_part(edit self, number: Int, part_count: Int, bytes: [u8])
+    fails OutOfRange | WrongLength | BadContents | Full {
+  part = checked_part(number, part_count)
+  count = bytes.le32(0) else fail WrongLength {}
+  if bytes.size != parts.size_of<key_size, value_size>(count) { fail WrongLength {} }
+  if not @are_in_part(part, bytes, Int(count)) { fail BadContents {} }
+  if @size - part.count_in(@slots) + Int(count) > @capacity { fail Full {} }
+
+  @clear_part(part)
+  for index in 0..Int(count) {
+    (key, value) = parts.unit_in<key_size, value_size>(bytes, index)
+    @put(key, value)
+  }
+}
+
+// Whether each key in a part's bytes belongs to the part, and is weaker than the one before it.
+fn Table.are_in_part(self, part: Part, bytes: [u8], count: Size) -> Bool {
+  require parts.count_size + count * (key_size + value_size) <= bytes.size
+
+  var last_tag = empty_tag, last_key = [u8(0); key_size]
+  for index in 0..count {
+    (key, _) = parts.unit_in<key_size, value_size>(bytes, index)
+    tag = tag_of(@salt, key)
+    if not part.has(tag) { return false }
+    if index > 0 and not is_stronger(last_tag, last_key, tag, key) { return false }
+    (last_tag, last_key) = (tag, key)
+  }
+
+  true
+}
+
+// Each removal moves the keys after it, so the search starts again from the home of the last one.
+fn Table.clear_part(edit self, part: Part) {
+  var rest = part
+  while rest.strongest_slot(@slots) is some(slot) {
+    tag = @slots.tag_at(slot)
+    @slots.pull_back(slot)
+    @order.remove_tag(tag)
+    @size -= 1
+    rest = rest.from(tag)
+  }
 }
 
 // A peer may have sent these numbers, so they may be anything.

@@ -307,7 +307,7 @@ test "copying units in the order of visits doesn't crowd a table like their own"
 }
 
 // A step's first number picks one of a few keys, so that steps often name the same one.
-type Step = put(u8, u8) | remove(u8) | add_to_each(u8) | load(u32, u8)
+type Step = put(u8, u8) | remove(u8) | add_to_each(u8) | load(u32, u8) | load_part(u32, u8, u8)
 type SmallCapacity = Int where 0 <= it <= 12
 
 // Takes the steps in a real table and a plain one, and compares everything after each.
@@ -335,6 +335,17 @@ fn compare<key_size, value_size>(take start: PlainTable, keys: [[u8; key_size]],
       :load(picks, fill) => {
         plain = peer_of<key_size, value_size>(plain, keys, picks, fill)
         real.load(plain.bytes())
+      }
+      :load_part(picks, pick, split) => {
+        peer = peer_of<key_size, value_size>(plain, keys, picks, fill: pick)
+        part_count = [1, 2, 3, 7, 65_536][Int(split) % 5]
+        number = plain.part_of(keys[Int(pick) % keys.size], part_count)
+        bytes = peer.part_bytes(number, part_count)
+        if plain.take_part(peer, number, part_count) {
+          real.load_part(number, part_count, bytes)
+        } else {
+          expect real.load_part(number, part_count, bytes) fails Full {}
+        }
       }
     }
 
@@ -455,7 +466,11 @@ test "it agrees with a plain list when keys crowd together" (seed: u64) {
     if rng.below(3) == 0 { Step.remove(pick) } else { Step.put(pick, u8(n)) }
   })
 
-  compare<8, 2>(plain, keys, steps)
+  loads = List.filled_by(10, _ => {
+    Step.load_part(u32(rng.below(1 << 24)), u8(rng.below(256)), u8(rng.below(256)))
+  })
+
+  compare<8, 2>(plain, keys, steps + loads)
 }
 
 // Makes every call from every state that the table can reach with these keys, and expects each set

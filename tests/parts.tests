@@ -2,7 +2,7 @@ import codec
 import samebytes { OutOfRange, Table, TooLittleSpace }
 import xxh
 import ../plain { PlainTable }
-import ./tables { checksums, large, part_bytes, small }
+import ./tables { checksums, expect_same, large, part_bytes, small }
 
 test "a part has its units from strongest to weakest, whichever slots they were pushed to" {
   ann = small([1, 2, 3, 4])
@@ -37,7 +37,10 @@ test "a part or a number of parts that's out of range is refused" {
   var ann = small([1, 2, 3, 4]), space = [u8(7); 20]
   expect ann.part_size(number, part_count) fails OutOfRange {}
   expect ann.write_part(number, part_count, edit space) fails OutOfRange {}
+  expect ann.load_part(number, part_count, [0, 0, 0, 0]) fails OutOfRange {}
+  expect ann.load_part(number, part_count, []) fails OutOfRange {}
   expect space == [7; 20]
+  expect_same(ann, small([1, 2, 3, 4]))
 }
 
 test "keys on either side of the edge between two parts go to the right one" (
