@@ -37,6 +37,11 @@ fn main() {
 | `each(visit)`, `edit_each(change)` | Visit every entry, in an order that all peers share. The second can change values. |
 | `bytes()` | Lends the table's memory. |
 | `checksum()` | Returns the XXH64 hash of the bytes. |
+| `load(bytes)` | Replaces all that the table holds, from another's `bytes()`. |
+| `part_checksums(part_count, edit space)` | Writes the checksum of every part at the start of a `[u64]`. |
+| `part_size(number, part_count)` | Says how many bytes a part has. |
+| `write_part(number, part_count, edit space)` | Writes a part's bytes at the start of a `[u8]`, and returns how many there are. |
+| `load_part(number, part_count, bytes)` | Replaces the units of one part, and keeps the others. |
 | `size`, `capacity` | Say how many entries it holds, and how many it has room for. |
 
 - All peers need the same sizes, capacity and seed. Keys and values are byte arrays, so give each
@@ -47,6 +52,75 @@ fn main() {
   remove the dead, collect their keys in `each`, and remove them afterward.
 - The hashes aren't cryptographic. They catch accidents, but a cheat could forge a checksum, or
   choose keys that make the table slow.
+
+## Bringing a peer back into step
+For a saved game, a rollback or a player who rejoins, `load` takes a whole table's bytes. It accepts
+exactly those that some table with the same sizes, capacity and seed could have. It can't tell that a
+value was damaged, so compare checksums too.
+
+If only a few units differ, view both tables as the same number of parts, from 1 to 65,536
+(`max_parts`), and send just the parts whose checksums differ. This is demo/recover.stet.
+
+```stet
+import game/samebytes { Full, Table }
+
+type Units = Table<4, 2>
+
+const part_count = 16
+
+// Across a network, Bo would ask for the part, and Ann would send its bytes.
+fn take_part(edit bo: Units, ann: Units, number: Int, edit space: [u8]) {
+  size = ann.write_part(number, part_count, edit space)
+  bo.load_part(number, part_count, space[..size])
+  Console.print("Bo took part {number}")
+}
+
+fn main() {
+  // Both tables are full. Only Bo has unit 0, and only Ann has unit 1000.
+  var ann = Units.new(capacity: 1000), bo = Units.new(capacity: 1000)
+  for id in 0..1000 {
+    ann.put(u32(id + 1).le_bytes(), [30, 0])
+    bo.put(u32(id).le_bytes(), [30, 0])
+  }
+
+  var hers = [u64(0); part_count], his = [u64(0); part_count]
+  ann.part_checksums(part_count, edit hers)
+  bo.part_checksums(part_count, edit his)
+
+  // Any part fits in this, even one that has every unit.
+  var space = List.filled(4 + ann.capacity * (4 + 2), u8(0))
+
+  // A part that grows may not fit until the others have shrunk, so it waits for a second round.
+  var waiting = List<Int>()
+  for number in 0..part_count {
+    if hers[number] != his[number] {
+      take_part(edit bo, ann, number, edit space) catch Full(_) { waiting.push(number) }
+    }
+  }
+
+  for number in waiting { take_part(edit bo, ann, number, edit space) }
+
+  Console.print("{waiting} had to wait")        // [9] had to wait
+  Console.print("{ann.bytes() == bo.bytes()}")  // true
+}
+```
+
+Two rounds are always enough, since a part that doesn't grow is never refused as full. Take all the
+parts that differ before you play on. A part's keys are neighbors in the table, so a game that fills
+some parts far more than others crowds them, and makes its calls slow.
+
+The bytes and numbers that these calls are given may be anything. A call fails with the first of these
+that applies, and then changes nothing and writes nothing.
+
+| Failure | Calls | When |
+|-|-|-|
+| `OutOfRange` | All four on parts | The number of parts isn't from 1 to 65,536, or there's no part with that number. |
+| `TooLittleSpace` | `part_checksums`, `write_part` | The answer doesn't fit in the space. |
+| `WrongLength` | `load` | The bytes aren't as long as the table's own. |
+| | `load_part` | The bytes aren't exactly as long as their count calls for. |
+| `BadContents` | `load` | No table with this setup has these bytes. That includes having too many units. |
+| | `load_part` | A key belongs to another part, is repeated, or is out of order. |
+| `Full` | `load_part` | The table would end with more units than its capacity. Those being replaced count as gone. |
 
 ## The format
 It's the same on every machine, and all numbers are little-endian. `mix` is SplitMix64's finalizer.
@@ -60,6 +134,12 @@ It's the same on every machine, and all numbers are little-endian. `mix` is Spli
 - **Layout.** A key's home is slot `((2^32 - 1 - tag) * n) >> 32`. The table is always as if the keys
   had been placed from strongest to weakest, each in the first free slot from its home, wrapping
   around at the end.
+- **Parts.** Of P parts, numbered from 0, a key is in part `((2^32 - 1 - tag) * P) >> 32`, whichever
+  slot it was pushed to.
+- **A part's bytes** are the number of its units, in 32 bits, and then each key followed by its value,
+  from strongest to weakest. Its checksum is the XXH64 of those bytes, with seed 0.
+
+None of this changes between versions.
 
 ## The order of visits
 `each` and `edit_each` go through the slots in blocks of 64, and the keys held decide how the blocks
@@ -85,10 +165,14 @@ busy shared Xeon server. With room for 150,000, the table takes 5.6 MB.
 | A match of 3,000 ticks. Each edits every unit, rewrites 10,000, replaces 1,000 and takes the checksum | 4.2 to 7.2 s | test/game_loads.stet |
 | Ten million random operations with each answer checked, even in a full table | 0.7 to 0.9 s | test/ten_million.stet |
 | Ten million operations that keep replacing the first 1 to 30,000 units visited, or the last 10,000 | 0.6 to 1.3 s | test/picked_by_visits.stet |
+| Loading a whole table | 3 to 4 ms | test/recovery_times.stet |
+| The checksums of 1,024 parts | 3 ms | test/recovery_times.stet |
+| Writing each of 65,536 parts, and loading it into a full table | 16 ms | test/recovery_times.stet |
 
 The checksum is about a third of a tick. A whole pass of `each` takes about a millisecond, and one
-that's stopped only pays for the slots that it has passed. To time a program, run
-`stet build test/game_loads.stet -o tmp/bench && tmp/bench`.
+that's stopped only pays for the slots that it has passed. So picking the last few units visited costs
+a whole pass each round. Writing or loading a part takes time by its share of the table. To time a
+program, run `stet build test/game_loads.stet -o tmp/bench && tmp/bench`.
 
 ## What's proved, and what's tested
 These are proved for any capacity, seed, keys and values, at the sizes `<0, 3>`, `<4, 0>`, `<8, 16>`,
