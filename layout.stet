@@ -2,7 +2,7 @@
 // these terms. None of this is ever built.
 
 part proofs/one_layout, proofs/probe, proofs/push_in, proofs/pull_back, proofs/contents
-part proofs/visits
+part proofs/visits, proofs/neighbors
 
 import ./order { Order, block_size }
 

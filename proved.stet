@@ -82,6 +82,17 @@ fn peers_share_an_order<key_size, value_size>(
   (replay(capacity, seed, ours), replay(capacity, seed, theirs))
 }
 
+// A table accepts the bytes of any other with its setup, and then nothing can tell the two apart.
+fn load_peer<key_size, value_size>(
+  edit ours: Table<key_size, value_size>,
+  theirs: Table<key_size, value_size>,
+) {
+  claim if (old ours).has_setup_of(theirs) { succeeds and identical(ours, theirs) }
+
+  ours.load(theirs.bytes())
+  proof if ours.has_setup_of(theirs) { ours.bytes_decide_everything(theirs) }
+}
+
 data Found {}
 
 // The claims on `each` and `edit_each` can't see a caller's closure, but only the helpers that call
@@ -203,6 +214,7 @@ fn check_at_sizes<key_size, value_size>(
   value: [u8; value_size],
 ) {
   use_every_call(edit units, key, value)
+  load_peer(edit units, Table<key_size, value_size>.new(100))
   _ = peers_agree<key_size, value_size>(100, 0, [], [])
   _ = peers_share_an_order<key_size, value_size>(100, 0, [], [])
   _ = (stop_each(units, 0), count_edits(edit units, value), watch_edit(edit units, value, 0))

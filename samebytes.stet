@@ -235,12 +235,24 @@ pub fn Table.edit_each(edit self, change: fn([u8; key_size], edit [u8; value_siz
 // Replaces all that the table holds. It accepts exactly the bytes that a table with its sizes,
 // capacity and seed could have, and changes nothing if it refuses them.
 pub fn Table.load(edit self, bytes: [u8]) fails WrongLength | BadContents {
+  claim never allocates
+  claim never panics
+  claim terminates
+  claim (fails WrongLength) == (bytes.size != (old self).bytes().size)
+  claim succeeds == (old self).could_have(bytes)
+  claim if succeeds { @bytes() == bytes } else { identical(self, old self) }
+
   if bytes.size != @slots.memory.size { fail WrongLength {} }
   snapshot = Snapshot<key_size, value_size> { count: @slots.count, memory: bytes }
   if not snapshot.is_canonical() { fail BadContents {} }
 
   var size = 0, order = @order.emptied()
   for slot in 0..snapshot.count {
+    spec passed = snapshot.cells()[..slot]
+
+    invariant size == layout.entry_count(passed) and @has_tags_of(passed)
+    invariant order.side == @order.side and order.tag_sum == u64.wrap(layout.tag_sum(passed))
+
     tag = snapshot.tag_at(slot)
     if tag != empty_tag {
       if tag != tag_of(@salt, to_array<key_size>(snapshot.key_at(slot))) { fail BadContents {} }
@@ -417,6 +429,14 @@ internal proof fn Table.same_contents_same_bytes(self, other: Table<key_size, va
   }
 }
 
+// Two tables with the same bytes are alike in all else too, so nothing can ever tell them apart.
+internal proof fn Table.bytes_decide_everything(self, other: Table<key_size, value_size>) {
+  require @has_setup_of(other)
+  claim if @bytes() == other.bytes() { identical(self, other) }
+
+  @order.one_side_fits(other.order, @slots.count)
+}
+
 // The table's claims are written in terms of these definitions, which are never built.
 
 // The table as a plain list.
@@ -448,6 +468,22 @@ internal spec fn Table.was_made_with(self, capacity: Int, seed: u64) -> Bool {
 // Whether two tables have the same capacity and hash function.
 internal spec fn Table.has_setup_of(self, other: Table<key_size, value_size>) -> Bool {
   @capacity == other.capacity and @salt == other.salt
+}
+
+// Whether these bytes meet everything that a Table with this setup claims of its own.
+spec fn Table.could_have(self, bytes: [u8]) -> Bool {
+  if bytes.size != @slots.memory.size { return false }
+  cells = slots.cells_in<key_size, value_size>(bytes, @slots.count)
+  layout.is_in_order(cells)
+    and layout.is_clean(cells, @slots.blank())
+    and layout.entry_count(cells) <= @capacity
+    and @has_tags_of(cells)
+}
+
+spec fn Table.has_tags_of(self, cells: [Cell]) -> Bool {
+  every cell in cells {
+    if cell.is_full() { cell.tag == published_tag(@salt, cell.key) }
+  }
 }
 
 // The tag as README.md defines it.

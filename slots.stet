@@ -46,10 +46,22 @@ pub fn Slots.new(count: SlotCount) -> Slots<key_size, value_size> {
 // empty.
 internal fn Slots.load(edit self, memory: [u8]) {
   require memory.size == @memory.size
+  proved require layout.entry_count(cells_in<key_size, value_size>(memory, @count)) < @count
+  claim @memory == memory and @count == old @count and @knows_first_gap()
+  claim terminates
 
   @memory.copy_from(memory)
   @first_gap = 0
-  while @tag_at(@first_gap) != empty_tag { @first_gap = @after(@first_gap) }
+
+  spec loaded = @cells()
+  spec gap = loaded.find_where(cell => not cell.is_full()) else 0
+  prove layout.is_first_gap(loaded, gap)
+  while @tag_at(@first_gap) != empty_tag {
+    invariant @first_gap <= gap and @cells() == loaded
+    decreases gap - @first_gap
+
+    @first_gap = @after(@first_gap)
+  }
 }
 
 // Returns the first slot from the key's home that doesn't hold a stronger key, and whether the key
@@ -558,7 +570,7 @@ pub inline fn to_array<size>(bytes: [u8]) -> [u8; size] {
 
 pub spec fn Slots.cells(self) -> [Cell] { cells_in<key_size, value_size>(@memory, @count) }
 
-spec fn cells_in<key_size, value_size>(memory: [u8], count: Int) -> [Cell] {
+pub spec fn cells_in<key_size, value_size>(memory: [u8], count: Int) -> [Cell] {
   opaque
 
   require count >= 0, memory.size == count * (tag_size + key_size + value_size)
@@ -568,7 +580,7 @@ spec fn cells_in<key_size, value_size>(memory: [u8], count: Int) -> [Cell] {
 }
 
 // Where a slot's parts are, as README.md gives it.
-spec fn cell_in<key_size, value_size>(memory: [u8], count: Int, slot: Int) -> Cell {
+pub spec fn cell_in<key_size, value_size>(memory: [u8], count: Int, slot: Int) -> Cell {
   require 0 <= slot < count, memory.size == count * (tag_size + key_size + value_size)
 
   start = count * tag_size + slot * (key_size + value_size)

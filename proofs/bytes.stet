@@ -1,7 +1,7 @@
 // Ties the table's bytes to its cells, so that no other proof has to look at a byte's position.
 part of slots
 
-proof fn cell_is_read<key_size, value_size>(memory: [u8], count: Int, slot: Int) {
+pub proof fn cell_is_read<key_size, value_size>(memory: [u8], count: Int, slot: Int) {
   require memory.size == count * (tag_size + key_size + value_size), 0 <= slot < count
   claim cells_in<key_size, value_size>(memory, count)[slot]
     == cell_in<key_size, value_size>(memory, count, slot)
