@@ -93,6 +93,27 @@ fn load_peer<key_size, value_size>(
   proof if ours.has_setup_of(theirs) { ours.bytes_decide_everything(theirs) }
 }
 
+// Two peers write the same bytes for a part exactly when they hold the same units in it.
+fn parts_agree<key_size, value_size>(
+  we: Table<key_size, value_size>,
+  they: Table<key_size, value_size>,
+  number: Int,
+  part_count: Int,
+  edit ours: [u8],
+  edit theirs: [u8],
+) -> Bool {
+  claim if succeeds and we.has_setup_of(they) {
+    result == every key: [u8; key_size] {
+      if we.is_in_part(key, number, part_count) { we.listed(key) == they.listed(key) }
+    }
+  }
+
+  our_size = we.write_part(number, part_count, edit ours)
+  their_size = they.write_part(number, part_count, edit theirs)
+  proof if we.has_setup_of(they) { we.same_units_same_part(they, number, part_count) }
+  ours[..our_size] == theirs[..their_size]
+}
+
 data Found {}
 
 // The claims on `each` and `edit_each` can't see a caller's closure, but only the helpers that call
@@ -213,7 +234,10 @@ fn check_at_sizes<key_size, value_size>(
   key: [u8; key_size],
   value: [u8; value_size],
 ) {
+  var sums = [u64(0); 1], ours = [u8(0); 4], theirs = [u8(0); 4]
   use_every_call(edit units, key, value)
+  units.part_checksums(1, edit sums)
+  _ = (units.part_size(0, 1), parts_agree(units, units, 0, 1, edit ours, edit theirs))
   load_peer(edit units, Table<key_size, value_size>.new(100))
   _ = peers_agree<key_size, value_size>(100, 0, [], [])
   _ = peers_share_an_order<key_size, value_size>(100, 0, [], [])

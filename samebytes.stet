@@ -3,7 +3,7 @@
 
 pub module
 
-part proofs/lookup
+part proofs/lookup, proofs/part_units
 
 import splitmix
 import xxh
@@ -272,15 +272,40 @@ pub fn Table.load(edit self, bytes: [u8]) fails WrongLength | BadContents {
 // of the space. If it fails, it writes nothing.
 pub fn Table.part_checksums(self, part_count: Int, edit space: [u64])
     fails OutOfRange | TooLittleSpace {
+  claim never allocates
+  claim never panics
+  claim terminates
+  claim (fails OutOfRange) == not is_in_range(0, part_count)
+  claim succeeds == (is_in_range(0, part_count) and part_count <= space.size)
+  claim if fails { space == old space } else { space[part_count..] == (old space)[part_count..] }
+  claim if succeeds {
+    every number in 0..part_count {
+      space[number] == xxh.xxh64_spec(@part_bytes(number, part_count), 0)
+    }
+  }
+
   if not (1 <= part_count <= max_parts) { fail OutOfRange {} }
   if space.size < part_count { fail TooLittleSpace {} }
   for number in 0..part_count {
+    invariant space[part_count..] == (old space)[part_count..]
+    invariant every done in 0..number {
+      space[done] == xxh.xxh64_spec(@part_bytes(done, part_count), 0)
+    }
+
     space[number] = Part.new(number, part_count).checksum(@slots)
   }
 }
 
 // How many bytes a part has, when the table is viewed as `part_count` parts.
 pub fn Table.part_size(self, number: Int, part_count: Int) -> Size fails OutOfRange {
+  claim never allocates
+  claim never panics
+  claim terminates
+  claim succeeds == is_in_range(number, part_count)
+  claim if succeeds { result == @part_bytes(number, part_count).size } by {
+    @part_is_sized(number, part_count)
+  }
+
   part = checked_part(number, part_count)
   parts.size_of<key_size, value_size>(u32(part.count_in(@slots)))
 }
@@ -289,6 +314,20 @@ pub fn Table.part_size(self, number: Int, part_count: Int) -> Size fails OutOfRa
 // writes nothing.
 pub fn Table.write_part(self, number: Int, part_count: Int, edit space: [u8]) -> Size
     fails OutOfRange | TooLittleSpace {
+  spec bytes = @part_bytes(number, part_count)
+
+  claim never allocates
+  claim never panics
+  claim terminates
+  claim (fails OutOfRange) == not is_in_range(number, part_count)
+  claim succeeds == (is_in_range(number, part_count) and bytes.size <= space.size)
+  claim if succeeds {
+    result == bytes.size and space == bytes + (old space)[bytes.size..]
+  }
+
+  claim if fails { space == old space }
+
+  proof @part_is_sized(number, part_count)
   part = checked_part(number, part_count)
   size = parts.size_of<key_size, value_size>(u32(part.count_in(@slots)))
   if space.size < size { fail TooLittleSpace {} }
@@ -429,6 +468,60 @@ internal proof fn Table.same_contents_same_bytes(self, other: Table<key_size, va
   }
 }
 
+// A part has just the entries whose keys belong to it, each once, from strongest to weakest.
+internal proof fn Table.part_has_its_units(self, number: Int, part_count: Int) {
+  spec units = @part_units(number, part_count)
+
+  require is_in_range(number, part_count)
+
+  claim parts.is_ranked(units)
+  claim every unit in units {
+    @entries().has(unit) and @is_in_part(unit.key, number, part_count)
+  }
+
+  claim every entry in @entries() {
+    if @is_in_part(entry.key, number, part_count) { units.has(entry) }
+  }
+
+  Part.new(number, part_count).has_its_units(@slots.cells())
+}
+
+// Two peers have the same bytes for a part exactly when they hold the same units in it.
+internal proof fn Table.same_units_same_part(
+  self,
+  other: Table<key_size, value_size>,
+  number: Int,
+  part_count: Int,
+) {
+  spec same_units = every key: [u8; key_size] {
+    if @is_in_part(key, number, part_count) { @listed(key) == other.listed(key) }
+  }
+
+  require @has_setup_of(other), is_in_range(number, part_count)
+
+  claim (@part_bytes(number, part_count) == other.part_bytes(number, part_count)) == same_units
+
+  (ours, theirs) = (@part_units(number, part_count), other.part_units(number, part_count))
+  if same_units {
+    @part_is_within(other, number, part_count)
+    other.part_is_within(self, number, part_count)
+    @part_has_its_units(number, part_count)
+    other.part_has_its_units(number, part_count)
+    parts.one_ranking(ours, theirs)
+  } else {
+    @part_reads_back(number, part_count)
+    other.part_reads_back(number, part_count)
+    prove every key: [u8; key_size] {
+      if ours == theirs and @is_in_part(key, number, part_count) {
+        @listed(key) == other.listed(key)
+      }
+    } by {
+      @part_lists(key, number, part_count)
+      other.part_lists(key, number, part_count)
+    }
+  }
+}
+
 // Two tables with the same bytes are alike in all else too, so nothing can ever tell them apart.
 internal proof fn Table.bytes_decide_everything(self, other: Table<key_size, value_size>) {
   require @has_setup_of(other)
@@ -468,6 +561,49 @@ internal spec fn Table.was_made_with(self, capacity: Int, seed: u64) -> Bool {
 // Whether two tables have the same capacity and hash function.
 internal spec fn Table.has_setup_of(self, other: Table<key_size, value_size>) -> Bool {
   @capacity == other.capacity and @salt == other.salt
+}
+
+spec fn is_in_range(number: Int, part_count: Int) -> Bool { 0 <= number < part_count <= 65_536 }
+
+// A part's units from strongest to weakest, and its bytes.
+internal spec fn Table.part_units(self, number: Int, part_count: Int) -> [Cell] {
+  if is_in_range(number, part_count) {
+    Part.new(number, part_count).units(@slots.cells())
+  } else {
+    []
+  }
+}
+
+internal spec fn Table.part_bytes(self, number: Int, part_count: Int) -> [u8] {
+  parts.encoded(@part_units(number, part_count))
+}
+
+internal spec fn Table.is_in_part(self, key: [u8], number: Int, part_count: Int) -> Bool {
+  parts.part_of(published_tag(@salt, key), part_count) == number
+}
+
+// The units in a part's bytes, or none of them if the bytes have the wrong length.
+internal spec fn units_in<key_size, value_size>(salt: u64, bytes: [u8]) -> [Cell] {
+  if not has_right_length<key_size, value_size>(bytes) { return [] }
+  range_list(0, Int(bytes.load_le32(0))).map(index => {
+    start = 4 + index * (key_size + value_size)
+    key = bytes[start..start + key_size]
+    Cell {
+      tag: published_tag(salt, key),
+      key,
+      value: bytes[start + key_size..start + key_size + value_size],
+    }
+  })
+}
+
+spec fn has_right_length<key_size, value_size>(bytes: [u8]) -> Bool {
+  bytes.size >= 4 and bytes.size == 4 + Int(bytes.load_le32(0)) * (key_size + value_size)
+}
+
+// The value that a search of some units finds.
+internal spec fn value_among(units: [Cell], key: [u8]) -> [u8]? {
+  last = try units.last()
+  if last.key == key { last.value } else { value_among(units[..units.size - 1], key) }
 }
 
 // Whether these bytes meet everything that a Table with this setup claims of its own.

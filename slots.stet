@@ -501,6 +501,7 @@ inline fn Slots.entry_at(self, slot: Size) -> edit [u8] {
 // A slot's key and then its value.
 pub inline fn Slots.unit_at(self, slot: Size) -> [u8] {
   require slot < @count
+  claim result == @cells()[slot].key + @cells()[slot].value and result.size == key_size + value_size
 
   @entry_at(slot)
 }

@@ -42,3 +42,11 @@ pub proof fn Slots.key_has_its_size(self, slot: Int) {
 
   cell_is_read<key_size, value_size>(@memory, @count, slot)
 }
+
+pub proof fn Slots.cells_have_their_sizes(self) {
+  claim every slot in 0..@count {
+    @cells()[slot].key.size == key_size and @cells()[slot].value.size == value_size
+  } by {
+    cell_is_read<key_size, value_size>(@memory, @count, slot)
+  }
+}
