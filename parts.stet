@@ -81,11 +81,26 @@ internal fn Part.strongest_slot<key_size, value_size>(
   self,
   slots: Slots<key_size, value_size>,
 ) -> Size? {
-  proved require slots.is_canonical()
+  spec cells = slots.cells()
 
+  proved require slots.is_canonical()
+  claim if result is some(slot) {
+    slot < slots.count and @has(cells[slot].tag) and every cell in cells {
+      if @has(cell.tag) { cell.tag <= cells[slot].tag }
+    }
+  } else {
+    every cell in cells { not @has(cell.tag) }
+  }
+
+  proof @has_its_units(cells)
   (first, end) = @places_in(slots)
   for place in first..end {
-    if @is_at(slots, place) { return slot_of(slots.count, place) }
+    invariant @units_before(cells, place) == []
+
+    if @is_at(slots, place) {
+      proof first_is_strongest(self, cells, place)
+      return slot_of(slots.count, place)
+    }
   }
 
   none

@@ -114,6 +114,39 @@ fn parts_agree<key_size, value_size>(
   ours[..our_size] == theirs[..their_size]
 }
 
+// A peer's part is refused only if it doesn't fit. It's then the same in both tables, and no unit
+// outside it is lost, changed or brought back.
+fn take_part<key_size, value_size>(
+  edit we: Table<key_size, value_size>,
+  they: Table<key_size, value_size>,
+  number: Int,
+  part_count: Int,
+  edit space: [u8],
+) {
+  spec growth =
+    they.part_units(number, part_count).size - (old we).part_units(number, part_count).size
+
+  proved require we.has_setup_of(they), 0 <= number < part_count <= 65_536
+  proved require space.size >= 4 + they.capacity * (key_size + value_size)
+  claim succeeds == (old we.size + growth <= we.capacity)
+  claim if succeeds {
+    every key: [u8; key_size] {
+      we.listed(key)
+        == if we.is_in_part(key, number, part_count) {
+          they.listed(key)
+        } else {
+          (old we).listed(key)
+        }
+    }
+  } by {
+    if they.is_in_part(key, number, part_count) { they.part_lists(key, number, part_count) }
+  }
+
+  proof they.part_reads_back(number, part_count)
+  size = they.write_part(number, part_count, edit space)
+  we.load_part(number, part_count, space[..size])
+}
+
 data Found {}
 
 // The claims on `each` and `edit_each` can't see a caller's closure, but only the helpers that call
@@ -238,6 +271,8 @@ fn check_at_sizes<key_size, value_size>(
   use_every_call(edit units, key, value)
   units.part_checksums(1, edit sums)
   _ = (units.part_size(0, 1), parts_agree(units, units, 0, 1, edit ours, edit theirs))
+  var peer = copy units, space = List.filled(4 + units.capacity * (key_size + value_size), u8(0))
+  take_part(edit peer, units, 0, 1, edit space)
   load_peer(edit units, Table<key_size, value_size>.new(100))
   _ = peers_agree<key_size, value_size>(100, 0, [], [])
   _ = peers_share_an_order<key_size, value_size>(100, 0, [], [])

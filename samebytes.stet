@@ -177,25 +177,35 @@ pub inline fn Table.remove(edit self, key: [u8; key_size]) -> [u8; value_size]? 
   claim if result is none { identical(self, old self) } else { @size == old @size - 1 }
   claim @capacity == old @capacity
   claim result == (old self).listed(key)
-  claim @listed(key) is none by { @finds_listed(key) }
-  claim @agrees_except(key, old self) by { @only_one_key_changed(key, old self) }
+  claim @listed(key) is none
+  claim @agrees_except(key, old self)
 
   proof @finds_listed(key)
   tag = tag_of(@salt, key)
   (slot, is_found) = @slots.probe(tag, key)
   if not is_found { return none }
   value = @slots.value_at(slot)
+  @take_out(slot, tag)
+  value
+}
+
+inline fn Table.take_out(edit self, slot: Size, tag: u32) {
+  spec was = old @slots.cells()
+
+  require slot < @slots.count
+  proved require was[slot].is_full() and was[slot].tag == tag
+  claim @size == old @size - 1
+  claim is_permutation(@slots.cells() + [was[slot]], was + [@slots.blank()])
+  claim @listed(was[slot].key) is none by { @finds_listed(was[slot].key) }
+  claim @agrees_except(was[slot].key, old self) by {
+    @only_one_key_changed(was[slot].key, old self)
+  }
+
   @slots.pull_back(slot)
-  proof layout.one_cell_swapped(
-    old @slots.cells(),
-    @slots.cells(),
-    (old @slots.cells())[slot],
-    @slots.blank(),
-  )
-  proof layout.key_is_gone(old @slots.cells(), @slots.cells(), slot, @slots.blank())
+  proof layout.one_cell_swapped(was, @slots.cells(), was[slot], @slots.blank())
+  proof layout.key_is_gone(was, @slots.cells(), slot, @slots.blank())
   @order.remove_tag(tag)
   @size -= 1
-  value
 }
 
 // Calls visit with each key and its value, and stops if that fails. The order depends only on the
@@ -339,6 +349,31 @@ pub fn Table.write_part(self, number: Int, part_count: Int, edit space: [u8]) ->
 // applies, in the order that they're listed, and then changes nothing.
 pub fn Table.load_part(edit self, number: Int, part_count: Int, bytes: [u8])
     fails OutOfRange | WrongLength | BadContents | Full {
+  spec units = units_in<key_size, value_size>(old @salt, bytes)
+  spec is_readable =
+    is_in_range(number, part_count) and has_right_length<key_size, value_size>(bytes)
+  spec is_valid = is_readable and could_be_part(units, number, part_count)
+  spec new_size = old @size - (old self).part_units(number, part_count).size + units.size
+
+  claim never allocates
+  claim never panics
+  claim terminates
+  claim (fails OutOfRange) == not is_in_range(number, part_count)
+  claim (fails WrongLength) == (is_in_range(number, part_count) and not is_readable)
+  claim (fails BadContents) == (is_readable and not is_valid)
+  claim succeeds == (is_valid and new_size <= @capacity)
+  claim if fails { identical(self, old self) }
+  claim if succeeds {
+    every key: [u8; key_size] {
+      @listed(key)
+        == if @is_in_part(key, number, part_count) {
+          value_among(units, key)
+        } else {
+          (old self).listed(key)
+        }
+    }
+  }
+
   part = checked_part(number, part_count)
   count = bytes.le32(0) else fail WrongLength {}
   if bytes.size != parts.size_of<key_size, value_size>(count) { fail WrongLength {} }
@@ -347,19 +382,41 @@ pub fn Table.load_part(edit self, number: Int, part_count: Int, bytes: [u8])
 
   @clear_part(part)
   for index in 0..Int(count) {
+    invariant @has_setup_of(old self) and @size <= new_size - count + index
+    invariant every other: [u8; key_size] {
+      @listed(other)
+        == if part.has(published_tag(@salt, other)) {
+          value_among(units[..index], other)
+        } else {
+          (old self).listed(other)
+        }
+    }
+
     (key, value) = parts.unit_in<key_size, value_size>(bytes, index)
+    prove units[index].key == key
+      and units[index].value == value
+      and part.has(published_tag(@salt, key))
     @put(key, value)
   }
 }
 
 // Whether each key in a part's bytes belongs to the part, and is weaker than the one before it.
 fn Table.are_in_part(self, part: Part, bytes: [u8], count: Size) -> Bool {
+  spec units = units_in<key_size, value_size>(@salt, bytes)
+
   require parts.count_size + count * (key_size + value_size) <= bytes.size
+  proved require has_right_length<key_size, value_size>(bytes), count == units.size
+  claim result == (parts.is_ranked(units) and every unit in units { part.has(unit.tag) })
 
   var last_tag = empty_tag, last_key = [u8(0); key_size]
   for index in 0..count {
+    invariant every done in 0..index { part.has(units[done].tag) }
+    invariant every done in 1..index { units[done - 1].beats(units[done]) }
+    invariant if index > 0 { units[index - 1].has_key(last_tag, last_key) }
+
     (key, _) = parts.unit_in<key_size, value_size>(bytes, index)
     tag = tag_of(@salt, key)
+    prove units[index].has_key(tag, key)
     if not part.has(tag) { return false }
     if index > 0 and not is_stronger(last_tag, last_key, tag, key) { return false }
     (last_tag, last_key) = (tag, key)
@@ -370,12 +427,35 @@ fn Table.are_in_part(self, part: Part, bytes: [u8], count: Size) -> Bool {
 
 // Each removal moves the keys after it, so the search starts again from the home of the last one.
 fn Table.clear_part(edit self, part: Part) {
+  spec kept = old @size - (old @slots.cells()).count(cell => part.has(cell.tag))
+
+  claim @size == old @size - part.units(old @slots.cells()).size
+  claim every key: [u8; key_size] {
+    if part.has(published_tag(@salt, key)) {
+      @listed(key) is none
+    } else {
+      @listed(key) == (old self).listed(key)
+    }
+  } by {
+    @finds_listed(key)
+  }
+
+  claim terminates
+
+  proof part.has_its_units(@slots.cells())
   var rest = part
   while rest.strongest_slot(@slots) is some(slot) {
+    invariant @has_setup_of(old self)
+    invariant every cell in @slots.cells() { rest.has(cell.tag) == part.has(cell.tag) }
+    invariant @size == kept + @slots.cells().count(cell => part.has(cell.tag))
+    invariant every key: [u8; key_size] {
+      part.has(published_tag(@salt, key)) or @listed(key) == (old self).listed(key)
+    }
+
+    decreases @size
+
     tag = @slots.tag_at(slot)
-    @slots.pull_back(slot)
-    @order.remove_tag(tag)
-    @size -= 1
+    @take_out(slot, tag)
     rest = rest.from(tag)
   }
 }
@@ -583,7 +663,7 @@ internal spec fn Table.is_in_part(self, key: [u8], number: Int, part_count: Int)
 }
 
 // The units in a part's bytes, or none of them if the bytes have the wrong length.
-internal spec fn units_in<key_size, value_size>(salt: u64, bytes: [u8]) -> [Cell] {
+spec fn units_in<key_size, value_size>(salt: u64, bytes: [u8]) -> [Cell] {
   if not has_right_length<key_size, value_size>(bytes) { return [] }
   range_list(0, Int(bytes.load_le32(0))).map(index => {
     start = 4 + index * (key_size + value_size)
@@ -600,8 +680,12 @@ spec fn has_right_length<key_size, value_size>(bytes: [u8]) -> Bool {
   bytes.size >= 4 and bytes.size == 4 + Int(bytes.load_le32(0)) * (key_size + value_size)
 }
 
+spec fn could_be_part(units: [Cell], number: Int, part_count: Int) -> Bool {
+  parts.is_ranked(units) and every unit in units { parts.part_of(unit.tag, part_count) == number }
+}
+
 // The value that a search of some units finds.
-internal spec fn value_among(units: [Cell], key: [u8]) -> [u8]? {
+spec fn value_among(units: [Cell], key: [u8]) -> [u8]? {
   last = try units.last()
   if last.key == key { last.value } else { value_among(units[..units.size - 1], key) }
 }

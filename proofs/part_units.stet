@@ -21,6 +21,8 @@ internal proof fn Table.part_reads_back(self, number: Int, part_count: Int) {
   require is_in_range(number, part_count)
 
   claim has_right_length<key_size, value_size>(bytes) and read_back == units
+  claim could_be_part(units, number, part_count)
+    and bytes.size <= 4 + @capacity * (key_size + value_size)
 
   @part_is_sized(number, part_count)
   @part_has_its_units(number, part_count)

@@ -112,3 +112,20 @@ pub proof fn Part.has_its_units(self, cells: [Cell]) {
     prove @fills(cells, slot) or @fills(cells, cells.size + slot)
   }
 }
+
+// The first of the part's keys that the places lead to is its strongest.
+proof fn first_is_strongest(part: Part, cells: [Cell], place: Int) {
+  require is_in_order(cells), part.fills(cells, place), part.units_before(cells, place) == []
+  claim every cell in cells {
+    if part.has(cell.tag) { cell.tag <= cell_at_place(cells, place).tag }
+  }
+
+  units_are_found(part, cells, place)
+  prove every slot in 0..cells.size {
+    if part.has(cells[slot].tag) { cells[slot].tag <= cell_at_place(cells, place).tag }
+  } by {
+    other = if part.fills(cells, slot) { slot } else { cells.size + slot }
+    prove part.fills(cells, other) and other >= place
+    if other > place { earlier_is_stronger(part, cells, place, other) }
+  }
+}

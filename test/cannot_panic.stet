@@ -16,7 +16,19 @@ pub fn use_calls(edit units: Table<8, 16>, key: [u8; 8], value: [u8; 16]) {
   Console.print("{units.remove(key) is none}")
 }
 
+// The numbers and the bytes may be anything.
+pub fn recover(edit units: Table<8, 16>, number: Int, part_count: Int, edit bytes: [u8]) {
+  var checksums = [u64(0); 4]
+  units.part_checksums(part_count, edit checksums)
+  Console.print("{checksums[0]} {units.part_size(number, part_count)}")
+  Console.print("{units.write_part(number, part_count, edit bytes)}")
+  units.load_part(number, part_count, bytes)
+  units.load(bytes) catch _ { Console.print("refused") }
+}
+
 fn main() {
   var units = Table<8, 16>.new(100)
   use_calls(edit units, [1; 8], [2; 16])
+  var bytes = [u8(0); 4]
+  recover(edit units, 0, 1, edit bytes)
 }
