@@ -51,7 +51,7 @@ fn main() {
 - A closure can't change the table that's calling it, and `edit_each`'s can't read it either. To
   remove the dead, collect their keys in `each`, and remove them afterward.
 - The hashes aren't cryptographic. They catch accidents, but a cheat could forge a checksum, or
-  choose keys that make the table slow.
+  choose keys that make the table slow, and those may come in a part that you load.
 
 ## Bringing a peer back into step
 For a saved game, a rollback or a player who rejoins, `load` takes a whole table's bytes. It accepts
@@ -166,8 +166,8 @@ busy shared Xeon server. With room for 150,000, the table takes 5.6 MB.
 | Ten million random operations with each answer checked, even in a full table | 0.7 to 0.9 s | test/ten_million.stet |
 | Ten million operations that keep replacing the first 1 to 30,000 units visited, or the last 10,000 | 0.6 to 1.3 s | test/picked_by_visits.stet |
 | Loading a whole table | 3 to 4 ms | test/recovery_times.stet |
-| The checksums of 1,024 parts | 3 ms | test/recovery_times.stet |
-| Writing each of 65,536 parts, and loading it into a full table | 16 ms | test/recovery_times.stet |
+| The checksums of 1,024 parts | 2 to 3 ms | test/recovery_times.stet |
+| Writing each of 65,536 parts, and loading it into a full table | 13 to 16 ms | test/recovery_times.stet |
 
 The checksum is about a third of a tick. A whole pass of `each` takes about a millisecond, and one
 that's stopped only pays for the slots that it has passed. So picking the last few units visited costs
@@ -190,6 +190,17 @@ These are proved for any capacity, seed, keys and values, at the sizes `<0, 3>`,
   your closure.
 - **Same keys, same order.** Two tables with the same capacity, seed and keys have the same order of
   visits, whatever their histories and values.
+- **Loading a table.** `load` accepts the bytes of any table with its setup, and nothing can then tell
+  the two apart. It accepts no bytes that break the format or have too many units, and says whether
+  their length was wrong. A refusal changes nothing.
+- **Parts.** `part_size`, `write_part` and `part_checksums` give the sizes, bytes and checksums of the
+  format above. They're refused just as listed, and write nothing but their answer. Two tables with the
+  same setup have the same bytes for a part exactly when they hold the same units in it.
+- **Loading a part.** `load_part` fails with the first of its failures that applies, and then changes
+  nothing. Otherwise the part holds just the units in the bytes, and every other key is as it was. A
+  part from a peer with the same setup is refused only if it doesn't fit.
+- **Loads leave no trace.** All of these claims hold after any load. Two tables with the same setup and
+  entries have the same bytes, and then their private fields are the same too.
 - **The format.** The number of slots, the places of the bytes, the tags and the homes are as given
   above, and the checksum is the XXH64 of all the bytes. Every slot from a key's home up to its own
   holds a stronger key, empty slots are zeros, and only one layout fits those rules.
@@ -206,16 +217,20 @@ These are only tested:
   of many generated steps, the tests compare the table with a plain list, which works out its bytes in
   that way. They also try every history of ten keys that tie and wrap around, at each capacity up to
   ten. Those tests use some other sizes too.
-- The bytes, checksums and order of visits don't change between versions. Some are pinned to values
-  from a program in another language, and the first two loads above have to give the first version's
-  checksums.
-- Speed, and that keys are spread well. The ten million operations have a time limit. They're checked
-  against an array, and their final bytes against a table that was filled in another order.
+- Any bytes that `load` accepts can also be reached by `put`. The tests try every way to arrange five
+  keys in five slots, and bytes with a flipped bit, against the plain list.
+- Two rounds of taking parts bring a full table into step. Only each single load is proved.
+- The bytes, parts, checksums and order of visits don't change between versions. Some are pinned to
+  values from a program in another language or from the owner, and the first two loads above have to
+  give the first version's checksums.
+- Speed, and that keys are spread well. Loading, parts and the ten million operations have time
+  limits. Those operations are checked against an array, and their final bytes against a table that
+  was filled in another order.
 - Picking units by the order of visits doesn't crowd the table. Those loads have time limits too, and
   other tests draw the size and place of the batch, and measure how far keys end up from home.
 
 A capacity that's out of range is checked for when `new` is called. Tables that differ can have the
 same checksum by chance, since it has only 64 bits.
 
-The claims that users rely on are in samebytes.stet and proved.stet. layout.stet and order.stet define
-their terms, and proofs/ has the lemmas.
+The claims that users rely on are in samebytes.stet and proved.stet. layout.stet, order.stet and
+parts.stet define their terms, and proofs/ has the lemmas.
