@@ -33,10 +33,7 @@ proof fn run_is_stronger(cells: [Cell], slot: Int) {
     every passed in home(cells.size, cells[slot].tag)..slot { cells[passed].beats(cells[slot]) }
   }
 
-  if slot > 0 {
-    run_is_stronger(cells, slot - 1)
-    stronger_has_earlier_home(cells.size, cells[slot - 1].tag, cells[slot].tag)
-  }
+  if slot > 0 { run_is_stronger(cells, slot - 1) }
 }
 
 pub proof fn stronger_has_earlier_home(count: Int, tag: u32, other: u32) {

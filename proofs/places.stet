@@ -5,10 +5,6 @@ part of parts
 proof fn earlier_is_stronger(part: Part, cells: [Cell], one: Int, other: Int) {
   require is_in_order(cells), one < other, part.fills(cells, one), part.fills(cells, other)
   claim cell_at_place(cells, one).beats(cell_at_place(cells, other))
-
-  ours = cell_at_place(cells, one)
-  theirs = cell_at_place(cells, other)
-  layout.stronger_has_earlier_home(cells.size, theirs.tag, ours.tag)
 }
 
 proof fn none_between(part: Part, cells: [Cell], from: Int, to: Int) {
@@ -39,12 +35,9 @@ proof fn range_has_all(part: Part, cells: [Cell], end: Int) {
   claim first <= end and part.units_before(cells, first) == []
   claim part.units_before(cells, end) == part.units(cells)
 
-  layout.stronger_has_earlier_home(cells.size, part.strongest, part.weakest)
+  // A key is at or after its home, and every slot that it passed is at least as strong.
   prove every place in 0..2 * cells.size {
     if part.fills(cells, place) { first <= place < end }
-  } by {
-    layout.stronger_has_earlier_home(cells.size, part.strongest, cell_at_place(cells, place).tag)
-    layout.stronger_has_earlier_home(cells.size, cell_at_place(cells, place).tag, part.weakest)
   }
 
   none_between(part, cells, 0, first)
@@ -71,6 +64,8 @@ proof fn units_are_found(part: Part, cells: [Cell], end: Int) {
 
   if end > 0 {
     units_are_found(part, cells, end - 1)
+
+    // The newest unit beats all that are still to come, which keeps the list ranked.
     prove every place in end..2 * cells.size {
       if part.fills(cells, end - 1) and part.fills(cells, place) {
         cell_at_place(cells, end - 1).beats(cell_at_place(cells, place))

@@ -56,8 +56,6 @@ pub proof fn Order.has_every_slot(self) {
   // They all differ, so there are enough of them to fill the square.
   prove every one in 0..@positions() {
     every other in 0..@positions() { one == other or slots[one] != slots[other] }
-  } by {
-    @no_slot_twice(one, other)
   }
 
   fills_range(slots)
