@@ -469,7 +469,11 @@ pub inline fn home_in(count: SlotCount, tag: u32) -> Size {
   Int((u64(~tag) * u64(count)) >> 32)
 }
 
-inline fn Slots.home_of(self, tag: u32) -> Size { home_in(@count, tag) }
+inline fn Slots.home_of(self, tag: u32) -> Size {
+  claim result == layout.home(@count, tag)
+
+  home_in(@count, tag)
+}
 
 inline fn Slots.after(self, slot: Size) -> Size {
   if slot + 1 < @count { slot + 1 } else { 0 }
