@@ -34,8 +34,8 @@ None.
 
 ## Other rules
 - The table needn't resist a cheat who chooses keys or values, and README.md has to keep saying that
-  it doesn't. Rules 6 and 15 don't cover a cheat's keys, or a game that fills some parts far more than
-  others.
+  it doesn't. Rules 6 and 15 don't cover a cheat's keys, or a game that loads parts unevenly, or works
+  out its keys' parts in order to choose them.
 - A checksum, `each` and `edit_each` look at every slot, so their time goes by the capacity and not by
   the size. An `each` that's stopped only pays for the slots that it has passed.
 - A key or a value may have no bytes. A table with empty values is a set.

@@ -106,8 +106,9 @@ fn main() {
 ```
 
 Two rounds are always enough, since a part that doesn't grow is never refused as full. Take all the
-parts that differ before you play on. A part's keys are neighbors in the table, so a game that fills
-some parts far more than others crowds them, and makes its calls slow.
+parts that differ before you play on. A part's keys are neighbors in the table, so a game that loads
+parts unevenly, or works out its keys' parts in order to choose them, can crowd them and make its calls
+slow.
 
 The bytes and numbers that these calls are given may be anything. A call fails with the first of these
 that applies, and then changes nothing and writes nothing.
