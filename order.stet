@@ -1,4 +1,4 @@
-// The order in which a table's slots are visited.
+// The order in which a table's slots are visited, and in which `remove_where` takes its parts.
 //
 // A game may pick units by their places in this order, such as the first hundred. If those were
 // always in one part of the table, replacing them would crowd the rest together, and probes would
@@ -12,8 +12,8 @@ import splitmix
 // Smaller blocks would crowd the keys less, but a pass over all of them would be slower.
 pub const block_size = 64
 
-// A table has at most 2^32 slots.
-type Side = Int where 1 <= it <= 1 << 13
+// A table has at most 2^32 slots, which need a side of 2^13, and `finer` doubles that.
+type Side = Int where 1 <= it <= 1 << 14
 
 // The blocks are laid out in a square, row by row. Its last ones may be past the end of the table.
 pub type Order {
@@ -40,6 +40,15 @@ pub fn Order.new(slot_count: Int) -> Order {
 // The order that the same slots have when they're all empty.
 pub inline fn Order.emptied(self) -> Order { Order { side: @side } }
 
+// The same shuffle on a square with twice the side, whose blocks stand for parts. A block of slots
+// can only get full, but a part that waits long for its turn keeps growing, so it has to be
+// smaller.
+pub inline fn Order.finer(self) -> Order {
+  require @side <= 1 << 13
+
+  Order { ..self, side: 2 * @side }
+}
+
 pub inline fn Order.add_tag(edit self, tag: u32) { @tag_sum = @tag_sum +% u64(tag) }
 
 pub inline fn Order.remove_tag(edit self, tag: u32) { @tag_sum = @tag_sum -% u64(tag) }
@@ -47,15 +56,22 @@ pub inline fn Order.remove_tag(edit self, tag: u32) { @tag_sum = @tag_sum -% u64
 // Each block has one turn.
 pub inline fn Order.turns(self) -> Int { @side * @side }
 
-// The first slot of the block whose turn this is. Each column of the square is rotated, and then
-// each row. Both steps can be undone, so no block comes twice.
+// The number of the block whose turn this is. Each column of the square is rotated, and then each
+// row. Both steps can be undone, so no block comes twice.
+pub inline fn Order.block(self, turn: Size) -> Size {
+  require turn < @turns()
+  claim result == @block_at(turn)
+
+  column = turn % @side
+  row = @rotate(turn / @side, line: column)
+  row * @side + @rotate(column, line: @side + row)
+}
+
 pub inline fn Order.first_slot(self, turn: Size) -> Size {
   require turn < @turns()
   claim result == @block_at(turn) * block_size
 
-  column = turn % @side
-  row = @rotate(turn / @side, line: column)
-  (row * @side + @rotate(column, line: @side + row)) * block_size
+  @block(turn) * block_size
 }
 
 // Where a place moves to along a line. The lines are numbered with the columns first.

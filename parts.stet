@@ -13,13 +13,16 @@ import ./slots { Slots, empty_tag, home_in, to_array }
 
 pub const max_parts = 1 << 16
 
+// `remove_where` views a large table as more parts than a game may, one for each turn of an order.
+const max_turns = 1 << 28
+
 // A part's bytes begin with the number of its units.
 pub const count_size = 4
 
 pub type Part { strongest: u32, weakest: u32 } where empty_tag < weakest <= strongest
 
 pub fn Part.new(number: Size, parts: Size) -> Part {
-  require number < parts <= max_parts
+  require number < parts <= max_turns
   claim every tag: u32 {
     result.has(tag) == (tag != empty_tag and part_of(tag, parts) == number)
   }
@@ -32,7 +35,7 @@ pub fn Part.new(number: Size, parts: Size) -> Part {
 
 // How many tags belong to the parts before this one.
 fn tags_before(number: Size, parts: Size) -> Int {
-  require number <= parts, 1 <= parts <= max_parts
+  require number <= parts, 1 <= parts <= max_turns
 
   (number * (1 << 32) + parts - 1) / parts
 }
@@ -169,7 +172,10 @@ internal fn Part.checksum<key_size, value_size>(self, slots: Slots<key_size, val
 }
 
 // A range of places that has all of the part's keys. None of them was pushed past a weaker tag.
-fn Part.places_in<key_size, value_size>(self, slots: Slots<key_size, value_size>) -> (Size, Size) {
+internal fn Part.places_in<key_size, value_size>(
+  self,
+  slots: Slots<key_size, value_size>,
+) -> (Size, Size) {
   proved require slots.is_canonical()
   claim result.0 <= result.1 <= 2 * slots.count
   claim @units_before(slots.cells(), result.0) == []
@@ -188,7 +194,7 @@ fn Part.places_in<key_size, value_size>(self, slots: Slots<key_size, value_size>
 }
 
 // Whether one of the part's keys is at this place.
-inline fn Part.is_at<key_size, value_size>(
+pub inline fn Part.is_at<key_size, value_size>(
   self,
   slots: Slots<key_size, value_size>,
   place: Size,
@@ -202,7 +208,7 @@ inline fn Part.is_at<key_size, value_size>(
   @has(tag) and has_wrapped == (place >= slots.count)
 }
 
-inline fn slot_of(count: Size, place: Size) -> Size {
+pub inline fn slot_of(count: Size, place: Size) -> Size {
   if place < count { place } else { place - count }
 }
 

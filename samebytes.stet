@@ -208,6 +208,36 @@ inline fn Table.take_out(edit self, slot: Size, tag: u32) {
   @size -= 1
 }
 
+// Asks the test about each entry, removes those that get a yes, and returns how many it removed. It
+// asks no more once that's as many as the limit. The order of the questions depends only on the
+// keys, but isn't the order of visits.
+pub fn Table.remove_where(
+  edit self,
+  test: fn([u8; key_size], [u8; value_size]) -> Bool,
+  limit: Int = max_capacity,
+) -> Size {
+  // The parts are shuffled, or a limit would always spare the same ones, and they'd get crowded.
+  order = @order.finer()
+  var removed = 0
+  for turn in 0..order.turns() {
+    part = Part.new(order.block(turn), order.turns())
+    (first, end) = part.places_in(@slots)
+
+    // A removal only moves weaker keys, so those of the part that are still to come stay in place.
+    for place in reverse first..end {
+      if removed >= limit { return removed }
+      if not part.is_at(@slots, place) { continue }
+      slot = parts.slot_of(@slots.count, place)
+      if test(to_array(@slots.key_at(slot)), @slots.value_at(slot)) {
+        @take_out(slot, @slots.tag_at(slot))
+        removed += 1
+      }
+    }
+  }
+
+  removed
+}
+
 // Calls visit with each key and its value, and stops if that fails. The order depends only on the
 // keys, so it's the same for all peers that hold them. It's shuffled anew whenever a key is added
 // or removed.
