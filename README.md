@@ -34,6 +34,7 @@ fn main() {
 | `put(key, value)` | Adds an entry or replaces its value. If the key is new and there's no room, it fails with `Full` and changes nothing. |
 | `get(key)`, `has(key)` | Return a copy of the value or none, and whether there is one. |
 | `remove(key)` | Takes an entry out and returns its value, or none. |
+| `remove_where(test)`, `remove_where(test, limit)` | Takes out the entries that the test says yes to, and returns how many. |
 | `each(visit)`, `edit_each(change)` | Visit every entry, in an order that all peers share. The second can change values. |
 | `bytes()` | Lends the table's memory. |
 | `checksum()` | Returns the XXH64 hash of the bytes. |
@@ -48,10 +49,29 @@ fn main() {
   state of a unit just one encoding.
 - The order of visits depends only on the capacity, the seed and the keys held, and not on the history
   or the values. Two units needn't stay in the same order once any key is added or removed.
-- A closure can't change the table that's calling it, and `edit_each`'s can't read it either. To
-  remove the dead, collect their keys in `each`, and remove them afterward.
+- A closure can't change the table that's calling it, and those of `edit_each` and `remove_where` can't
+  read it either.
 - The hashes aren't cryptographic. They catch accidents, but a cheat could forge a checksum, or
   choose keys that make the table slow, and those may come in a part that you load.
+
+## Clearing away the dead
+`remove_where` hands your test each key and its value, and removes the units that get a yes. The test
+can't fail, but may keep notes of its own.
+
+```stet
+var fallen = List<[u8; 4]>()
+dead = ann.remove_where((key, value) => {
+  if value[0] == 0 { fallen.push(key) }
+  value[0] == 0
+})
+
+// Makes room for ten recruits, if that many units are badly hurt.
+retired = ann.remove_where((_, value) => value[0] < 20, limit: 10)
+```
+
+No unit is asked about twice. With a limit, the call asks no more once it has removed that many, so a
+limit of 0 or less asks nothing. Otherwise it asks about every unit. Who goes under a limit is decided
+by [the order of questions](#the-order-of-questions), which all peers share.
 
 ## Bringing a peer back into step
 For a saved game, a rollback or a player who rejoins, `load` takes a whole table's bytes. It accepts
@@ -155,6 +175,19 @@ order of the slots, so their peers can't play with these, though the bytes are t
   `row = (t / side + shift(t % side)) % side` and `column = (t % side + shift(side + row)) % side`.
   Turn t visits the slots of block `row * side + column` from lowest to highest, and skips those
   that are empty or past the end of the table.
+
+## The order of questions
+`remove_where` goes through the table in small parts, which are shuffled as the blocks above are. So a
+game can keep making room with a limit, without crowding the units that are spared. This isn't the
+order of visits. It depends only on the capacity, the seed and the keys held when the call starts, and
+not on the history, the values, the limit or the answers. It never changes between versions.
+- **Parts.** Let `wide` be twice the `side` above. The table is viewed as `P = wide * wide` parts, by
+  the format's rule, though here P may be more than 65,536.
+- **Shifts.** Let `sum` be the sum of the tags of all the keys held when the call starts. Then
+  `shift(i) = ((mix(sum ^ i) >> 32) * wide) >> 32`.
+- **Turns.** For each t from 0 to `P - 1`, with division rounding down, let
+  `row = (t / wide + shift(t % wide)) % wide` and `column = (t % wide + shift(wide + row)) % wide`.
+  Turn t asks about the units of part `row * wide + column`, from weakest to strongest.
 
 ## Speed
 These times are for a hundred thousand units with 8-byte keys and 16-byte values, on one core of a

@@ -80,6 +80,36 @@ pub fn PlainTable.visits(self) -> List<List<u8>> {
   visits
 }
 
+// The entries in the order of questions that README.md gives.
+fn PlainTable.questions(self) -> List<Entry> {
+  var wide = 2, questions = List<Entry>()
+  while 16 * wide * wide < @capacity * 4 / 3 + 1 { wide += 2 }
+  sum = @entries.sum(entry => Int(@tag(entry.key)))
+  shifts = List.filled_by(2 * wide, i => Int(splitmix.mix(u64(sum ^ i)) >> 32) * wide / (1 << 32))
+  weakest_first = @entries.sorted_by(entry => (@tag(entry.key), entry.key[..]))
+  for y in 0..wide {
+    for x in 0..wide {
+      row = (y + shifts[x]) % wide
+      number = row * wide + (x + shifts[wide + row]) % wide
+      questions += weakest_first.filter(entry => @part_of(entry.key, wide * wide) == number)
+    }
+  }
+
+  questions
+}
+
+pub fn PlainTable.remove_where(edit self, limit: Int, test: fn(Entry) -> Bool) -> Int {
+  var removed = 0
+  for entry in @questions() {
+    if removed < limit and test(entry) {
+      @remove(entry.key)
+      removed += 1
+    }
+  }
+
+  removed
+}
+
 pub fn PlainTable.part_of(self, key: [u8], parts: Int) -> Int {
   ((0xffff_ffff - Int(@tag(key))) * parts) >> 32
 }

@@ -307,7 +307,14 @@ test "copying units in the order of visits doesn't crowd a table like their own"
 }
 
 // A step's first number picks one of a few keys, so that steps often name the same one.
-type Step = put(u8, u8) | remove(u8) | add_to_each(u8) | load(u32, u8) | load_part(u32, u8, u8)
+type Step =
+  | put(u8, u8)
+  | remove(u8)
+  | remove_where(u32, u8)
+  | add_to_each(u8)
+  | load(u32, u8)
+  | load_part(u32, u8, u8)
+
 type SmallCapacity = Int where 0 <= it <= 12
 
 // Takes the steps in a real table and a plain one, and compares everything after each.
@@ -327,6 +334,9 @@ fn compare<key_size, value_size>(take start: PlainTable, keys: [[u8; key_size]],
         key = keys[Int(pick) % keys.size]
         expect real.remove(key).map(value => value.list()) == plain.get(key)
         plain.remove(key)
+      }
+      :remove_where(answers, limit) => {
+        compare_removals(edit real, edit plain, answers, limit: Int(limit % 16) - 1)
       }
       :add_to_each(amount) => {
         real.edit_each((key, edit value) => add_to(edit value, amount, key))
@@ -366,6 +376,28 @@ fn compare<key_size, value_size>(take start: PlainTable, keys: [[u8; key_size]],
   }
 
   for part_count in [1, 2, 5, 16] { compare_parts(real, plain, part_count) }
+}
+
+// Each question is answered by the next bit, so the test goes by its own notes and not by the unit.
+fn compare_removals<key_size, value_size>(
+  edit real: Table<key_size, value_size>,
+  edit plain: PlainTable,
+  answers: u32,
+  limit: Int,
+) {
+  var asked = List<Entry>(), expected = List<Entry>()
+  removed = real.remove_where((key, value) => {
+    answer(edit asked, Entry { key: key.list(), value: value.list() }, answers)
+  }, limit)
+
+  expect removed == plain.remove_where(limit, entry => answer(edit expected, entry, answers))
+  expect asked == expected and real.bytes() == plain.bytes()
+}
+
+fn answer(edit asked: List<Entry>, take entry: Entry, answers: u32) -> Bool {
+  bit = asked.size % 32
+  asked.push(entry)
+  (answers >> bit) & 1 == 1
 }
 
 fn compare_parts<key_size, value_size>(
@@ -470,7 +502,39 @@ test "it agrees with a plain list when keys crowd together" (seed: u64) {
     Step.load_part(u32(rng.below(1 << 24)), u8(rng.below(256)), u8(rng.below(256)))
   })
 
-  compare<8, 2>(plain, keys, steps + loads)
+  removals = List.filled_by(3, _ => {
+    Step.remove_where(u32(rng.below(1 << 24)), u8(rng.below(256)))
+  })
+
+  compare<8, 2>(plain, keys, steps + loads + removals)
+}
+
+test "remove_where agrees with a plain list for all answers about keys that tie and wrap around" {
+  var full_plain = PlainTable { capacity: 8, seed: 0, entry_size: 9 }, full = Table<8, 1>.new(8)
+  keys = clashing_keys(full_plain)
+
+  // The last key changes the order of the parts.
+  for pick in [0, 1, 3, 6, 9, 12, 13, each(2, 7, 10, 14)] {
+    expect full_plain.put(keys[pick], [u8(pick)])
+    full.put(keys[pick], [u8(pick)])
+  }
+
+  for answers in 0..256 {
+    var real = copy full, plain = copy full_plain
+    compare_removals(edit real, edit plain, u32(answers), limit: 8)
+  }
+}
+
+// These capacities are on both sides of the first two steps in the number of parts.
+test "remove_where asks in the order that README.md gives" (seed: u64, answers: u32, limit: u8) {
+  capacity = each(47, 48, 191, 192)
+  var real = Table<4, 1>.new(capacity, seed), plain = PlainTable { capacity, seed, entry_size: 5 }
+  for n in 0..capacity {
+    real.put(id(u32(n)), [u8(n)])
+    plain.entries.push(Entry { key: id(u32(n)).list(), value: [u8(n)] })
+  }
+
+  compare_removals(edit real, edit plain, answers, Int(limit))
 }
 
 // Makes every call from every state that the table can reach with these keys, and expects each set

@@ -88,3 +88,19 @@ test "clearing the dead from a full table makes room for just as many" {
   units.put(id(11), [1; 16])
   expect units.put(id(12), [1; 16]) fails Full {}
 }
+
+// Peers on different versions have to be asked in the same order. These ids were worked out in
+// another language, from README.md.
+test "the order of questions is the published one" {
+  var ann = army(ids_below(100_000))
+  (_, ids) = clear_dead(edit ann)
+  expect [0, 1, 100, 50_000, 99_999].map(position => ids[position])
+    == [68766, 488, 89208, 94192, 47432]
+  expect List.filled_by(ids.size, position => position * ids[position]).sum() == 249_942_473_017_139
+}
+
+test "the order of questions is also the published one when it takes more than 65,536 parts" {
+  var units = Large.new(1_000_000)
+  for n in 0..10 { units.put(id(n), [0; 16]) }
+  expect clear_dead(edit units) == (10, [4, 2, 1, 7, 6, 3, 8, 5, 9, 0])
+}
