@@ -297,6 +297,26 @@ test "replacing units by their places in the order of visits doesn't crowd the r
   expect total_probe_length(units) < crowded_probe_length * units.size
 }
 
+test "making room with a limit doesn't crowd the units that are spared" (seed: u64) {
+  set_time_limit(120s)
+  unit_count = 4000
+  var rng = random.new(seed), units = set_of(0, unit_count, capacity: 6000, seed: seed)
+  batch = 1 + rng.below(unit_count >> rng.below(12))
+  spacing = 1 + rng.below(min(3, unit_count / batch))
+  for first_id in unit_count..4 * unit_count by batch {
+    var questions = 0
+    removed = units.remove_where((_, _) => {
+      questions += 1
+      questions % spacing == 0
+    }, limit: batch)
+
+    expect removed == batch
+    for n in first_id..first_id + batch { units.put(id(u32(n)), []) }
+  }
+
+  expect total_probe_length(units) < crowded_probe_length * units.size
+}
+
 test "copying units in the order of visits doesn't crowd a table like their own" (seed: u64) {
   set_time_limit(120s)
   capacity = 12_000
