@@ -5,10 +5,11 @@
 // from those that wrapped around. To put those in order too, this module goes by places and not by
 // slots. The places go around the table twice, and a key that wrapped is on the second lap.
 
-part proofs/places, proofs/encoding
+part proofs/places, proofs/encoding, proofs/questions
 
 import xxh
 import ./layout { Cell, home, is_in_order }
+import ./order { Order }
 import ./slots { Slots, empty_tag, home_in, to_array }
 
 pub const max_parts = 1 << 16
@@ -25,6 +26,14 @@ pub fn Part.new(number: Size, parts: Size) -> Part {
   require number < parts <= max_turns
   claim every tag: u32 {
     result.has(tag) == (tag != empty_tag and part_of(tag, parts) == number)
+  }
+
+  prove every tag: u32 {
+    (part_of(tag, parts) == number)
+      == (tags_before(number, parts) <= 0xffff_ffff - Int(tag) < tags_before(number + 1, parts))
+  } by {
+    part_starts_at(number, parts, tag)
+    part_starts_at(number + 1, parts, tag)
   }
 
   Part {
@@ -231,6 +240,25 @@ pub spec fn is_ranked(units: [Cell]) -> Bool {
 
 // `has_its_units` shows that these are just the part's cells, and that they're ranked.
 pub spec fn Part.units(self, cells: [Cell]) -> [Cell] { @units_before(cells, 2 * cells.size) }
+
+// The part whose turn this is.
+pub spec fn part_at(order: Order, turn: Int) -> Part {
+  opaque
+
+  require 0 <= turn < order.turns()
+
+  proof order.turn_is_recovered(turn)
+
+  Part.new(order.block_at(turn), order.turns())
+}
+
+// The units of this turn's part and all later ones, as a stack with the next question at its end.
+pub spec fn waiting(cells: [Cell], order: Order, turn: Int) -> [Cell] {
+  decreases order.turns() - turn
+
+  if not (0 <= turn < order.turns()) { return [] }
+  waiting(cells, order, turn + 1) + part_at(order, turn).units(cells)
+}
 
 spec fn Part.units_before(self, cells: [Cell], end: Int) -> [Cell] {
   if end <= 0 { return [] }

@@ -243,12 +243,13 @@ fn watch_edit<key_size, value_size>(
   if position < calls { watched } else { none }
 }
 
-// `each` and `edit_each` don't make these claims themselves, since their callers' closures would
-// then have to keep them too.
+// `each`, `edit_each` and `remove_where` don't make these claims themselves, since their callers'
+// closures would then have to keep them too.
 fn use_every_call<key_size, value_size>(
   edit units: Table<key_size, value_size>,
   key: [u8; key_size],
   value: [u8; value_size],
+  limit: Int,
 ) {
   claim never allocates
   claim never panics
@@ -260,6 +261,7 @@ fn use_every_call<key_size, value_size>(
   units.each((each_key, _) => if each_key == key { fail Found {} }) catch _ {}
   _ = (units.has(key), units.checksum(), units.bytes().size)
   _ = units.remove(key)
+  _ = units.remove_where((_, each_value) => each_value == value, limit)
 }
 
 fn check_at_sizes<key_size, value_size>(
@@ -268,7 +270,8 @@ fn check_at_sizes<key_size, value_size>(
   value: [u8; value_size],
 ) {
   var sums = [u64(0); 1], ours = [u8(0); 4], theirs = [u8(0); 4]
-  use_every_call(edit units, key, value)
+  proof units.asks_about_each_entry_once()
+  use_every_call(edit units, key, value, limit: 1)
   units.part_checksums(1, edit sums)
   _ = (units.part_size(0, 1), parts_agree(units, units, 0, 1, edit ours, edit theirs))
   var peer = copy units, space = List.filled(4 + units.capacity * (key_size + value_size), u8(0))

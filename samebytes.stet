@@ -216,15 +216,22 @@ pub fn Table.remove_where(
   test: fn([u8; key_size], [u8; value_size]) -> Bool,
   limit: Int = max_capacity,
 ) -> Size {
+  claim result == old @size - @size and result <= max(limit, 0)
+
   // The parts are shuffled, or a limit would always spare the same ones, and they'd get crowded.
   order = @order.finer()
   var removed = 0
   for turn in 0..order.turns() {
+    invariant removed == old @size - @size
+
+    proof order.turn_is_recovered(turn)
     part = Part.new(order.block(turn), order.turns())
     (first, end) = part.places_in(@slots)
 
     // A removal only moves weaker keys, so those of the part that are still to come stay in place.
     for place in reverse first..end {
+      invariant removed == old @size - @size
+
       if removed >= limit { return removed }
       if not part.is_at(@slots, place) { continue }
       slot = parts.slot_of(@slots.count, place)
@@ -537,6 +544,23 @@ internal proof fn Table.visits_each_entry_once(self) {
   layout.shuffle_keeps_entries(@slots.cells(), @order)
 }
 
+// So does the order of questions.
+internal proof fn Table.asks_about_each_entry_once(self) {
+  claim @questions().size == @size and @questions().all_distinct(entry => entry.key)
+  claim every entry in @questions() { @listed(entry.key) == entry.value } by {
+    @finds_listed(entry.key)
+  }
+
+  claim every entry in @entries() { @questions().has(entry) }
+
+  parts.all_wait_at_first(@slots.cells(), @order.finer())
+  prove every entry in @questions() {
+    @listed(entry.key) == entry.value and entry.tag == published_tag(@salt, entry.key)
+  } by {
+    @finds_listed(entry.key)
+  }
+}
+
 // Neither the history nor the values have any say in the order of visits.
 internal proof fn Table.same_keys_same_order(self, other: Table<key_size, value_size>) {
   require @has_setup_of(other)
@@ -648,6 +672,11 @@ internal spec fn Table.entries(self) -> [Cell] { layout.entries(@slots.cells()) 
 // Its slots, and its entries, in the order of visits.
 internal spec fn Table.shuffled(self) -> [Cell] { layout.shuffled(@slots.cells(), @order) }
 internal spec fn Table.visits(self) -> [Cell] { layout.entries(@shuffled()) }
+
+// Its entries in the order of questions.
+internal spec fn Table.questions(self) -> [Cell] {
+  parts.waiting(@slots.cells(), @order.finer(), 0).reversed()
+}
 
 // The value that a search of that list finds, with no hashing.
 internal spec fn Table.listed(self, key: [u8]) -> [u8]? {

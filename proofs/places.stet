@@ -1,6 +1,11 @@
 // Why going through the places finds each of a part's keys once, from strongest to weakest.
 part of parts
 
+proof fn part_starts_at(number: Size, parts: Size, tag: u32) {
+  require number <= parts, 1 <= parts <= max_turns
+  claim (part_of(tag, parts) >= number) == (0xffff_ffff - Int(tag) >= tags_before(number, parts))
+}
+
 // A key that wrapped around lost the last slot, so it's weaker than all that didn't.
 proof fn earlier_is_stronger(part: Part, cells: [Cell], one: Int, other: Int) {
   require is_in_order(cells), one < other, part.fills(cells, one), part.fills(cells, other)

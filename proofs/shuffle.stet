@@ -2,7 +2,7 @@
 part of order
 
 // Undoes the rotation of the row, and then that of the column.
-spec fn Order.turn_of(self, block: Int) -> Int {
+pub spec fn Order.turn_of(self, block: Int) -> Int {
   column = (block % @side + @side - @shift(@side + block / @side)) % @side
   row = (block / @side + @side - @shift(column)) % @side
   row * @side + column
@@ -21,7 +21,7 @@ proof fn rotates_back(side: Int, place: Int, shift: Int) {
   claim ((place + shift) % side + side - shift) % side == place
 }
 
-proof fn Order.turn_is_recovered(self, turn: Int) {
+pub proof fn Order.turn_is_recovered(self, turn: Int) {
   require 0 <= turn < @side * @side
   claim 0 <= @block_at(turn) < @side * @side and @turn_of(@block_at(turn)) == turn
 
@@ -29,6 +29,24 @@ proof fn Order.turn_is_recovered(self, turn: Int) {
   column = (turn % @side + @shift(@side + row)) % @side
   rotates_back(@side, turn / @side, @shift(turn % @side))
   rotates_back(@side, turn % @side, @shift(@side + row))
+  row_and_column(@side, row, column)
+}
+
+proof fn rotates_forward(side: Int, place: Int, shift: Int) {
+  require 0 <= place < side, 0 <= shift < side
+  claim (place + side - shift) % side
+    == if place < shift { place + side - shift } else { place - shift }
+  claim ((place + side - shift) % side + shift) % side == place
+}
+
+pub proof fn Order.block_is_recovered(self, block: Int) {
+  require 0 <= block < @side * @side
+  claim 0 <= @turn_of(block) < @side * @side and @block_at(@turn_of(block)) == block
+
+  column = (block % @side + @side - @shift(@side + block / @side)) % @side
+  row = (block / @side + @side - @shift(column)) % @side
+  rotates_forward(@side, block % @side, @shift(@side + block / @side))
+  rotates_forward(@side, block / @side, @shift(column))
   row_and_column(@side, row, column)
 }
 

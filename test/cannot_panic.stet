@@ -16,6 +16,11 @@ pub fn use_calls(edit units: Table<8, 16>, key: [u8; 8], value: [u8; 16]) {
   Console.print("{units.remove(key) is none}")
 }
 
+// The limit may be anything.
+pub fn clear_dead(edit units: Table<8, 16>, limit: Int) {
+  Console.print("{units.remove_where((_, value) => value[0] == 0, limit)}")
+}
+
 // The numbers and the bytes may be anything.
 pub fn recover(edit units: Table<8, 16>, number: Int, part_count: Int, edit bytes: [u8]) {
   var checksums = [u64(0); 4]
@@ -29,6 +34,7 @@ pub fn recover(edit units: Table<8, 16>, number: Int, part_count: Int, edit byte
 fn main() {
   var units = Table<8, 16>.new(100)
   use_calls(edit units, [1; 8], [2; 16])
+  clear_dead(edit units, 1)
   var bytes = [u8(0); 4]
   recover(edit units, 0, 1, edit bytes)
 }
