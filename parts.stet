@@ -5,7 +5,7 @@
 // from those that wrapped around. To put those in order too, this module goes by places and not by
 // slots. The places go around the table twice, and a key that wrapped is on the second lap.
 
-part proofs/places, proofs/encoding, proofs/questions
+part proofs/places, proofs/encoding, proofs/questions, proofs/removal
 
 import xxh
 import ./layout { Cell, home, is_in_order }
@@ -186,7 +186,7 @@ internal fn Part.places_in<key_size, value_size>(
   slots: Slots<key_size, value_size>,
 ) -> (Size, Size) {
   proved require slots.is_canonical()
-  claim result.0 <= result.1 <= 2 * slots.count
+  claim home(slots.count, @strongest) == result.0 <= result.1 <= 2 * slots.count
   claim @units_before(slots.cells(), result.0) == []
   claim @units_before(slots.cells(), result.1) == @units(slots.cells())
 

@@ -196,6 +196,7 @@ inline fn Table.take_out(edit self, slot: Size, tag: u32) {
   proved require was[slot].is_full() and was[slot].tag == tag
   claim @size == old @size - 1
   claim is_permutation(@slots.cells() + [was[slot]], was + [@slots.blank()])
+  claim layout.lacks_only(was, @slots.cells(), was[slot])
   claim @listed(was[slot].key) is none by { @finds_listed(was[slot].key) }
   claim @agrees_except(was[slot].key, old self) by {
     @only_one_key_changed(was[slot].key, old self)
@@ -216,33 +217,70 @@ pub fn Table.remove_where(
   test: fn([u8; key_size], [u8; value_size]) -> Bool,
   limit: Int = max_capacity,
 ) -> Size {
+  spec all = parts.waiting(old @slots.cells(), (old @order).finer(), 0)
+
+  claim before call_test(key, value, _) {
+    (old self).questions().get(call_test.calls.size) is some(entry)
+      and entry.key == key
+      and entry.value == value
+      and yes_count() < limit
+  } except [test]
+
   claim result == old @size - @size and result <= max(limit, 0)
+  claim result == yes_count() except [test]
+  claim result >= limit or call_test.calls.size == old @size except [test]
+  claim @has_just_the_spared(old self) except [test]
 
   // The parts are shuffled, or a limit would always spare the same ones, and they'd get crowded.
   order = @order.finer()
   var removed = 0
+  proof parts.all_wait_at_first(@slots.cells(), order)
   for turn in 0..order.turns() {
-    invariant removed == old @size - @size
+    invariant @has_setup_of(old self) and @has_just_the_spared(old self)
+    invariant removed == old @size - @size == yes_count() and removed <= max(limit, 0)
+    invariant is_rest_of(all, parts.waiting(@slots.cells(), order, turn))
 
     proof order.turn_is_recovered(turn)
     part = Part.new(order.block(turn), order.turns())
+    prove identical(part, parts.part_at(order, turn))
     (first, end) = part.places_in(@slots)
+    prove parts.unasked(@slots.cells(), order, turn, end)
+      == parts.waiting(@slots.cells(), order, turn)
 
     // A removal only moves weaker keys, so those of the part that are still to come stay in place.
     for place in reverse first..end {
-      invariant removed == old @size - @size
+      invariant @has_setup_of(old self) and @has_just_the_spared(old self)
+      invariant removed == old @size - @size == yes_count() and removed <= max(limit, 0)
+      invariant is_rest_of(all, parts.unasked(@slots.cells(), order, turn, place))
 
       if removed >= limit { return removed }
+      spec was = @slots.cells()
+      proof parts.place_is_next(was, order, turn, place)
       if not part.is_at(@slots, place) { continue }
       slot = parts.slot_of(@slots.count, place)
-      if test(to_array(@slots.key_at(slot)), @slots.value_at(slot)) {
+      prove (old self).questions().get(call_test.calls.size) == was[slot]
+      if call_test(@slots.key_at(slot), @slots.value_at(slot), test) {
         @take_out(slot, @slots.tag_at(slot))
+        proof parts.questions_stay(was, @slots.cells(), order, turn, place)
         removed += 1
       }
     }
+
+    proof parts.turn_ends(@slots.cells(), order, turn)
   }
 
   removed
+}
+
+// A claim can't name the calls of a closure, but it can name those of this function.
+inline fn call_test<key_size, value_size>(
+  key: [u8],
+  value: [u8],
+  test: fn([u8; key_size], [u8; value_size]) -> Bool,
+) -> Bool {
+  require key.size == key_size, value.size == value_size
+
+  test(to_array(key), to_array(value))
 }
 
 // Calls visit with each key and its value, and stops if that fails. The order depends only on the
@@ -676,6 +714,24 @@ internal spec fn Table.visits(self) -> [Cell] { layout.entries(@shuffled()) }
 // Its entries in the order of questions.
 internal spec fn Table.questions(self) -> [Cell] {
   parts.waiting(@slots.cells(), @order.finer(), 0).reversed()
+}
+
+spec fn yes_count() -> Int { call_test.calls.count(call => call.result == true) }
+
+spec fn got_a_yes(key: [u8]) -> Bool {
+  any call_test(asked, _, _) returned true { asked == key }
+}
+
+// Whether the keys that got a yes are gone, and every other key is as it was.
+spec fn Table.has_just_the_spared(self, was: Table<key_size, value_size>) -> Bool {
+  every key: [u8; key_size] {
+    @listed(key) == if got_a_yes(key) { none } else { was.listed(key) }
+  }
+}
+
+// Whether the questions so far have left just this much of the stack.
+spec fn is_rest_of(stack: [Cell], rest: [Cell]) -> Bool {
+  rest.is_prefix_of(stack) and rest.size + call_test.calls.size == stack.size
 }
 
 // The value that a search of that list finds, with no hashing.

@@ -54,3 +54,25 @@ proof fn never_stronger(ours: [Cell], theirs: [Cell], slot: Int) {
     never_stronger(ours, theirs, there)
   }
 }
+
+// Whether both lists keep the layout rule, and the second has lost no entry but this one.
+pub spec fn lacks_only(was: [Cell], now: [Cell], gone: Cell) -> Bool {
+  opaque
+
+  was.size == now.size
+    and is_in_order(was)
+    and is_in_order(now)
+    and is_within(now, was)
+    and every cell in was { not cell.is_full() or cell == gone or now.has(cell) }
+}
+
+// A removal moves no key that's stronger than the one that went.
+pub proof fn stronger_stay(was: [Cell], now: [Cell], gone: Cell, slot: Int) {
+  require lacks_only(was, now, gone), gone.is_full(), 0 <= slot < was.size
+  claim if was[slot].beats(gone) or now[slot].beats(gone) { now[slot] == was[slot] }
+
+  stronger = was.map(cell => if cell.beats(gone) { cell } else { blank(0, 0) })
+  never_stronger(stronger, now, slot)
+  never_stronger(now, was, slot)
+  if now[slot].is_full() { no_key_twice(was, slot, was.find(now[slot]) else 0) }
+}
