@@ -243,6 +243,48 @@ fn watch_edit<key_size, value_size>(
   if position < calls { watched } else { none }
 }
 
+// The claims on `remove_where` are about the calls of its helper too. Each of those asks the test
+// once, about the same unit, and returns its answer.
+fn ask_once<key_size, value_size>(
+  key: [u8; key_size],
+  value: [u8; value_size],
+  answer: Bool,
+) -> (List<Handed<key_size, value_size>>, Bool) {
+  claim result.0 == [Handed { key, value }] and result.1 == answer
+
+  var asked = List<Handed<key_size, value_size>>()
+  returned = samebytes.call_test<key_size, value_size>(key, value, (its_key, its_value) => {
+    asked.push(Handed { key: its_key, value: its_value })
+    answer
+  })
+
+  (asked, returned)
+}
+
+// A game that asks for room gets just that much, if it has that many units.
+fn make_room<key_size, value_size>(edit units: Table<key_size, value_size>, recruits: Size) {
+  claim units.size == max(old units.size - recruits, 0)
+
+  // This also has that lemma proved at every size.
+  proof units.asks_about_each_entry_once()
+  _ = units.remove_where((_, _) => true, limit: recruits)
+  prove samebytes.call_test.calls.count(call => call.result == true)
+    == samebytes.call_test.calls.size
+}
+
+// Whatever the test says, no unit is brought back or given another's value.
+fn remove_any<key_size, value_size>(
+  edit units: Table<key_size, value_size>,
+  take answers: List<Bool>,
+  limit: Int,
+) {
+  claim every key: [u8; key_size] {
+    units.listed(key) is none or units.listed(key) == (old units).listed(key)
+  }
+
+  _ = units.remove_where((_, _) => answers.pop() == true, limit)
+}
+
 // `each`, `edit_each` and `remove_where` don't make these claims themselves, since their callers'
 // closures would then have to keep them too.
 fn use_every_call<key_size, value_size>(
@@ -280,6 +322,9 @@ fn check_at_sizes<key_size, value_size>(
   _ = peers_agree<key_size, value_size>(100, 0, [], [])
   _ = peers_share_an_order<key_size, value_size>(100, 0, [], [])
   _ = (stop_each(units, 0), count_edits(edit units, value), watch_edit(edit units, value, 0))
+  _ = ask_once(key, value, true)
+  make_room(edit units, 1)
+  remove_any(edit units, [], limit: 1)
 }
 
 pub fn check_a_set(edit units: Table<4, 0>, key: [u8; 4]) { check_at_sizes(edit units, key, []) }

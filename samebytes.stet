@@ -273,7 +273,7 @@ pub fn Table.remove_where(
 }
 
 // A claim can't name the calls of a closure, but it can name those of this function.
-inline fn call_test<key_size, value_size>(
+internal inline fn call_test<key_size, value_size>(
   key: [u8],
   value: [u8],
   test: fn([u8; key_size], [u8; value_size]) -> Bool,
@@ -624,6 +624,7 @@ internal proof fn Table.same_contents_same_bytes(self, other: Table<key_size, va
   claim if same_contents {
     @entries() == other.entries()
       and @visits() == other.visits()
+      and @questions() == other.questions()
       and @checksum() == other.checksum()
   }
 
