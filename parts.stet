@@ -28,6 +28,7 @@ pub fn Part.new(number: Size, parts: Size) -> Part {
     result.has(tag) == (tag != empty_tag and part_of(tag, parts) == number)
   }
 
+  // A part's tags run from where it starts to where the next one does.
   prove every tag: u32 {
     (part_of(tag, parts) == number)
       == (tags_before(number, parts) <= 0xffff_ffff - Int(tag) < tags_before(number + 1, parts))

@@ -312,7 +312,6 @@ fn check_at_sizes<key_size, value_size>(
   value: [u8; value_size],
 ) {
   var sums = [u64(0); 1], ours = [u8(0); 4], theirs = [u8(0); 4]
-  proof units.asks_about_each_entry_once()
   use_every_call(edit units, key, value, limit: 1)
   units.part_checksums(1, edit sums)
   _ = (units.part_size(0, 1), parts_agree(units, units, 0, 1, edit ours, edit theirs))

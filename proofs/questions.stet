@@ -13,8 +13,6 @@ proof fn tag_has_one_turn(order: Order, turn: Int, tag: u32) {
   claim 0 <= turn_for(order, tag) < order.turns()
   claim part_at(order, turn).has(tag) == (tag != empty_tag and turn_for(order, tag) == turn)
 
-  prove 0 <= part_of(tag, order.turns()) < order.turns()
-
   order.turn_is_recovered(turn)
   order.block_is_recovered(part_of(tag, order.turns()))
 }
@@ -57,10 +55,6 @@ proof fn later_parts_wait(cells: [Cell], order: Order, turn: Int) {
     } by {
       tag_has_one_turn(order, turn, cell.tag)
     }
-  } else {
-    prove every cell in cells { turn_for(order, cell.tag) < turn } by {
-      tag_has_one_turn(order, 0, cell.tag)
-    }
   }
 }
 
@@ -74,7 +68,4 @@ pub proof fn all_wait_at_first(cells: [Cell], order: Order) {
   claim units.all_distinct(unit => unit) and units.size == layout.entry_count(cells)
 
   later_parts_wait(cells, order, 0)
-  prove every cell in cells { turn_for(order, cell.tag) >= 0 } by {
-    tag_has_one_turn(order, 0, cell.tag)
-  }
 }
