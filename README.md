@@ -199,13 +199,16 @@ busy shared Xeon server. With room for 150,000, the table takes 5.6 MB.
 | A match of 3,000 ticks. Each edits every unit, rewrites 10,000, replaces 1,000 and takes the checksum | 4.2 to 7.2 s | test/game_loads.stet |
 | Ten million random operations with each answer checked, even in a full table | 0.7 to 0.9 s | test/ten_million.stet |
 | Ten million operations that keep replacing the first 1 to 30,000 units visited, or the last 10,000 | 0.6 to 1.3 s | test/picked_by_visits.stet |
+| One `remove_where` that removes none, 1%, half or all of the units | 3 to 7 ms | test/removal_times.stet |
+| Ten million operations that keep making room with a limit of 1 to 30,000, even in a full table | 0.3 to 2.7 s | test/removal_times.stet |
 | Loading a whole table | 3 to 4 ms | test/recovery_times.stet |
 | The checksums of 1,024 parts | 2 to 3 ms | test/recovery_times.stet |
 | Writing each of 65,536 parts, and loading it into a full table | 13 to 16 ms | test/recovery_times.stet |
 
 The checksum is about a third of a tick. A whole pass of `each` takes about a millisecond, and one
 that's stopped only pays for the slots that it has passed. So picking the last few units visited costs
-a whole pass each round. Writing or loading a part takes time by its share of the table. To time a
+a whole pass each round. A `remove_where` that reaches its limit only pays for the parts that it has
+passed. Writing or loading a part takes time by its share of the table. To time a
 program, run `stet build test/game_loads.stet -o tmp/bench && tmp/bench`.
 
 ## What's proved, and what's tested
@@ -224,7 +227,12 @@ These are proved for any capacity, seed, keys and values, at the sizes `<0, 3>`,
   your closure.
 - **Same keys, same order.** Two tables with the same capacity, seed and keys have the same order of
   visits, whatever their histories and values.
-- **Loading a table.** `load` accepts the bytes of any table with its setup, and nothing can then tell
+- **Clearing the dead.** After `remove_where`, the keys that got a yes are gone, and every other key is
+  as it was. It returns how many went. It asks in the order of questions given above, which has every
+  unit once. It asks nothing once it has removed as many as its limit, and otherwise asks about them all.
+- **Same units, same questions.** Two tables with the same capacity, seed and entries have the same
+  order of questions, so with the same limit and answers they're asked the same ones.
+ bytes of any table with its setup, and nothing can then tell
   the two apart. It accepts no bytes that break the format or have too many units, and says whether
   their length was wrong. A refusal changes nothing.
 - **Parts.** `part_size`, `write_part` and `part_checksums` give the sizes, bytes and checksums of the
@@ -243,8 +251,9 @@ These are proved for any capacity, seed, keys and values, at the sizes `<0, 3>`,
   `must terminate` can use every call, as test/cannot_panic.stet does.
 
 The proofs cover the quick ways to find a key, shift entries and skip empty slots. They rely on the
-claims of Stet's own libraries. Those about `each` and `edit_each` are made with the closures that this
-package and its demo and scripts pass.
+claims of Stet's own libraries. Those about `each`, `edit_each` and `remove_where` are made with the
+closures that this package and its demo and scripts pass. `remove_where`'s count the calls of
+`call_test`, a helper that's proved to ask your test once and return its answer.
 
 These are only tested:
 - The one layout is the one that you get by placing the keys from strongest to weakest. After each
@@ -254,14 +263,16 @@ These are only tested:
 - Any bytes that `load` accepts can also be reached by `put`. The tests try every way to arrange five
   keys in five slots, and bytes with a flipped bit, against the plain list.
 - Two rounds of taking parts bring a full table into step. Only each single load is proved.
-- The bytes, parts, checksums and order of visits don't change between versions. Some are pinned to
-  values from a program in another language or from the owner, and the first two loads above have to
-  give the first version's checksums.
-- Speed, and that keys are spread well. Loading, parts and the ten million operations have time
-  limits. Those operations are checked against an array, and their final bytes against a table that
-  was filled in another order.
-- Picking units by the order of visits doesn't crowd the table. Those loads have time limits too, and
-  other tests draw the size and place of the batch, and measure how far keys end up from home.
+- `remove_where` asks your test only through `call_test`, and values have no say in its order. The
+  tests compare every question with the plain list's.
+- The bytes, parts, checksums and orders of visits and questions don't change between versions. Some are
+  pinned to values from a program in another language or from the owner, and the first two loads above
+  have to give the first version's checksums.
+- Speed, and that keys are spread well. Loading, parts, `remove_where` and the ten million operations
+  have time limits. Those operations are checked against an array, and their final bytes against a table
+  that was filled in another order.
+- Picking units by the order of visits, or by a limit on `remove_where`, doesn't crowd the table. Those
+  loads have time limits too, and other tests draw the batch, and measure how far keys end up from home.
 
 A capacity that's out of range is checked for when `new` is called. Tables that differ can have the
 same checksum by chance, since it has only 64 bits.
