@@ -45,6 +45,7 @@ pub inline fn Order.emptied(self) -> Order { Order { side: @side } }
 // smaller.
 pub inline fn Order.finer(self) -> Order {
   require @side <= 1 << 13
+  claim result.side == 2 * @side and result.tag_sum == @tag_sum
 
   Order { ..self, side: 2 * @side }
 }

@@ -272,6 +272,16 @@ fn make_room<key_size, value_size>(edit units: Table<key_size, value_size>, recr
     == samebytes.call_test.calls.size
 }
 
+// Leaving the limit out spares no unit a question, even in the largest table.
+fn ask_all<key_size, value_size>(
+  edit units: Table<key_size, value_size>,
+  take answers: List<Bool>,
+) {
+  claim samebytes.call_test.calls.size >= old units.size
+
+  _ = units.remove_where((_, _) => answers.pop() == true)
+}
+
 // Whatever the test says, no unit is brought back or given another's value.
 fn remove_any<key_size, value_size>(
   edit units: Table<key_size, value_size>,
@@ -323,6 +333,7 @@ fn check_at_sizes<key_size, value_size>(
   _ = (stop_each(units, 0), count_edits(edit units, value), watch_edit(edit units, value, 0))
   _ = ask_once(key, value, true)
   make_room(edit units, 1)
+  ask_all(edit units, [])
   remove_any(edit units, [], limit: 1)
 }
 
