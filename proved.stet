@@ -268,6 +268,9 @@ fn make_room<key_size, value_size>(edit units: Table<key_size, value_size>, recr
   // This also has that lemma proved at every size.
   proof units.asks_about_each_entry_once()
   _ = units.remove_where((_, _) => true, limit: recruits)
+
+  // Every answer was a yes, so each question removed a unit.
+  prove samebytes.call_test never returned false
   prove samebytes.call_test.calls.count(call => call.result == true)
     == samebytes.call_test.calls.size
 }
