@@ -212,8 +212,9 @@ passed. Writing or loading a part takes time by its share of the table. To time 
 program, run `stet build test/game_loads.stet -o tmp/bench && tmp/bench`.
 
 ## What's proved, and what's tested
-These are proved for any capacity, seed, keys and values, at the sizes `<0, 3>`, `<4, 0>`, `<8, 16>`,
-`<19, 5>`, `<35, 2>` and `<100, 1000>`. To prove them at another size, add it to proved.stet.
+These are proved for any capacity, seed, keys and values, but only at the sizes `<0, 3>`, `<4, 0>`,
+`<8, 16>`, `<19, 5>`, `<35, 2>` and `<100, 1000>`. To prove them at another size, such as the `<4, 2>`
+of the examples above, add it to proved.stet. A table's *setup* is its sizes, capacity and seed.
 - **Same contents, same bytes.** Two tables with the same capacity and seed have the same bytes
   exactly when they have the same entries. They then have the same checksum and order of visits too.
 - **Lookups agree with a list.** `get`, `has` and `remove` give what a search of all the entries
@@ -223,16 +224,16 @@ These are proved for any capacity, seed, keys and values, at the sizes `<0, 3>`,
   nothing, and nor does a `remove` that returns none.
 - **Visits.** `each` and `edit_each` hand your closure every entry once. If the closure fails, `each`
   stops there and fails too. `edit_each` keeps each edit, and changes only values. Both go in the order
-  of visits given above, though for `edit_each` that's proved only up to `call_change`, the helper that calls
-  your closure.
+  of visits given above.
 - **Same keys, same order.** Two tables with the same capacity, seed and keys have the same order of
   visits, whatever their histories and values.
 - **Clearing the dead.** After `remove_where`, the keys that got a yes are gone, and every other key is
   as it was. It returns how many went. It asks in the order of questions given above, which has every
-  unit once. It asks nothing once it has removed as many as its limit, and otherwise asks about them all.
+  unit once. It stops asking once it has removed as many as its limit. If it never does, it asks about
+  every unit.
 - **Same units, same questions.** Two tables with the same capacity, seed and entries have the same
   order of questions, so with the same limit and answers they're asked the same ones.
- bytes of any table with its setup, and nothing can then tell
+- **Loading a table.** `load` accepts the bytes of any table with its setup, and nothing can then tell
   the two apart. It accepts no bytes that break the format or have too many units, and says whether
   their length was wrong. A refusal changes nothing.
 - **Parts.** `part_size`, `write_part` and `part_checksums` give the sizes, bytes and checksums of the
@@ -246,14 +247,21 @@ These are proved for any capacity, seed, keys and values, at the sizes `<0, 3>`,
 - **The format.** The number of slots, the places of the bytes, the tags and the homes are as given
   above, and the checksum is the XXH64 of all the bytes. Every slot from a key's home up to its own
   holds a stronger key, empty slots are zeros, and only one layout fits those rules.
-- **Every call ends, and none panics.** No call but `new` allocates. A closure that you pass could
-  still do any of those, and `new` could run out of memory. A program that says `must not panic` or
-  `must terminate` can use every call, as test/cannot_panic.stet does.
+- **Every call ends, and none panics.** No call but `new` allocates. But a closure that you pass could
+  hang, panic or allocate. And `new` panics if the capacity is below 0 or above 2^31, and could run out
+  of memory.
+
+A program that says `must not panic` or `must terminate` is meant to be able to use every call. But that's
+only checked inside this package, by test/cannot_panic.stet. Today, a program that adds the package can't
+be released with `must not panic` if it calls `write_part` or `load_part`, or with `must terminate` if it
+calls `load_part`. REVIEWS.md has the details.
 
 The proofs cover the quick ways to find a key, shift entries and skip empty slots. They rely on the
-claims of Stet's own libraries. Those about `each`, `edit_each` and `remove_where` are made with the
-closures that this package and its demo and scripts pass. `remove_where`'s count the calls of
-`call_test`, a helper that's proved to ask your test once and return its answer.
+claims of Stet's own libraries.
+
+The proofs about `each`, `edit_each` and `remove_where` are made with the closures in this package, and
+not with yours. For the order of `edit_each`, and for what `remove_where` asks and is told, they follow a
+small helper that calls the closure. `remove_where`'s helper is proved to ask once and return the answer.
 
 These are only tested:
 - The one layout is the one that you get by placing the keys from strongest to weakest. After each
@@ -263,19 +271,19 @@ These are only tested:
 - Any bytes that `load` accepts can also be reached by `put`. The tests try every way to arrange five
   keys in five slots, and bytes with a flipped bit, against the plain list.
 - Two rounds of taking parts bring a full table into step. Only each single load is proved.
-- `remove_where` asks your test only through `call_test`, and values have no say in its order. The
-  tests compare every question with the plain list's.
+- `edit_each` and `remove_where` call your closure only through those helpers, and values have no say in
+  the order of questions. The tests compare the orders of visits and questions with the plain list's.
 - The bytes, parts, checksums and orders of visits and questions don't change between versions. Some are
-  pinned to values from a program in another language or from the owner, and the first two loads above
-  have to give the first version's checksums.
+  pinned to values from a program in another language or from the owner, and the first two runs under
+  Speed have to give the first version's checksums.
 - Speed, and that keys are spread well. Loading, parts, `remove_where` and the ten million operations
   have time limits. Those operations are checked against an array, and their final bytes against a table
   that was filled in another order.
 - Picking units by the order of visits, or by a limit on `remove_where`, doesn't crowd the table. Those
-  loads have time limits too, and other tests draw the batch, and measure how far keys end up from home.
+  runs have time limits too. Other tests pick a random number of units at a time, and measure how far keys
+  end up from home.
 
-A capacity that's out of range is checked for when `new` is called. Tables that differ can have the
-same checksum by chance, since it has only 64 bits.
+Tables that differ can have the same checksum by chance, since it has only 64 bits.
 
 The claims that users rely on are in samebytes.stet and proved.stet. layout.stet, order.stet and
 parts.stet define their terms, and proofs/ has the lemmas.
