@@ -55,3 +55,57 @@ README.md now names this gap. Take that out when it's mended.
 - Loading only half of the parts into an empty table, and then filling it: under 50 ms.
 - In a game that adds the package, tests that print, keep notes, fill another table or call
   `remove_where` on another table. They all ran, and the game was released.
+
+## 2027-01-07, at e8081c2
+No new bug was found, and no call gave a wrong answer, lost a unit or panicked. The code hasn't changed
+since the review above, so its bug is still open.
+
+### One more case for whoever mends that bug
+`must only panic explicitly` isn't always a way around it. Copy demo/recover.stet, which is README.md's
+recovery example, to src/main.stet of a game that adds the package, mend its import, and put that line
+at the top. It should be released, since `write_part` claims that what it writes fits the space. But
+`stet release` fails with "Can't prove `size <= space.size` for `space[..size]`". The same `take_part` at
+`<8, 16>` is rejected in the game too, and is proved in the package's own demo/ folder. The game is
+released once it tests the size itself.
+
+### For the owner to decide
+- **The 20 ms limits don't hold for large units, or in JavaScript.** NOTES.md's rules 15 and 19 name no
+  sizes or target. The ticket's cases and README.md's times are all at `<8, 16>`, so this isn't counted as
+  a bug. These are the best of five, with 100,000 units in room for 150,000.
+
+  | Sizes and build | `remove_where`, from none to all | `load` | 1,024 checksums |
+  |-|-|-|-|
+  | `<8, 16>` | 3 to 4 ms | 4 ms | 3 ms |
+  | `<8, 256>` | 9 to 12 ms | 29 ms | 8 ms |
+  | `<100, 1000>` | 31 to 34 ms | 78 ms | 23 ms |
+  | `<8, 16>`, as Wasm | 8 to 10 ms | 11 ms | 7 ms |
+  | `<8, 16>`, as JavaScript | 23 to 31 ms | 37 ms | 18 ms |
+
+- **A game that reuses ids keeps removing its newest recruits.** In a full table of 100,000, make room
+  with a test that always says yes and a limit of 10, and give the recruits the ids that were freed. After
+  100,000 rounds, only 10 of the first units had gone. That follows from the published order, since the
+  keys are the same each time, but README.md doesn't warn of it.
+- **Peers who disagree on the number of parts lose units without warning.** A part's bytes don't say which
+  part they are. Part 0 of 32, loaded as part 0 of 16, was accepted, and took Bo from 900 units to 878.
+  The format allows it, and only comparing checksums again would show it.
+- **Loading parts unevenly,** which NOTES.md excuses, cost 1.5 s in place of a few ms. Bo took 8 of a full
+  Ann's 16 parts, and then filled his room for 150,000 with other units. Recovery then took 1.2 s.
+
+### What was tried
+- Other targets. The package's tests pass with `--js` and `--wasm`. Native, JavaScript and Wasm builds
+  gave the same checksums at nine sizes, after the same puts and removals.
+- The largest capacity, 2^31, with 1,000 units and the largest seed. The orders of visits and questions
+  matched a Python model of README.md, and a part was emptied and loaded back. `remove_where` took 41 s
+  there, since its time goes by the capacity.
+- 48 runs of ten million operations, half of them in a full table: picks by visits with strides and
+  offsets, a stale list of visits, promotions, moves between two tables with one setup, and draining a
+  table one unit at a time. Each took under 7 s, and left the same bytes as a table that was filled anew.
+- A released game that adds the package: the checksums of the ticket's cases 3 and 5, 20,000 rollbacks
+  against a peer that never rolled back, and four tasks sharing one table. All agreed.
+- Saved bytes that were cut short, doubled or half zeroed, or came from another seed, capacity or sizes,
+  were refused and changed nothing. A file of all zeros loads as an empty table, as the format says.
+- Misuse: a closure that changes its table, a test that reads it or fails, writing to `bytes()` or `size`,
+  and loading a table's own bytes, fresh or stale. The compiler refused each.
+- Shipping. `stet release` of the package passes, in 12 minutes on a busy machine, and so does
+  `stet publish`. Without `write_part` and `load_part`, a game with `must not panic` and `must terminate`
+  is released at `<8, 16>` and at `<4, 2>`, and one can claim `never allocates` of its own calls.
