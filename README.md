@@ -125,6 +125,15 @@ fn main() {
 }
 ```
 
+It prints this.
+
+```text
+Bo took part 15
+Bo took part 9
+[9] had to wait
+true
+```
+
 Two rounds are always enough, since a part that doesn't grow is never refused as full. Take all the
 parts that differ before you play on. A part's keys are neighbors in the table, so a game that loads
 parts unevenly, or works out its keys' parts in order to choose them, can crowd them and make its calls

@@ -1,0 +1,37 @@
+#!/usr/bin/env bash
+# A game that adds this package, and mustn't panic or hang, can be released.
+
+source test/game.bash
+
+small_game() {
+  cat <<END
+import game/samebytes { Table }
+
+fn main() {
+  var units = Table<8, 16>.new(100), space = [u8(0); 4]
+  $1
+}
+END
+}
+
+release "writing a part" "must not panic" "$(small_game '_ = units.write_part(0, 4, edit space)')"
+for line in "must not panic" "must terminate"; do
+  release "loading a part" "$line" "$(small_game 'units.load_part(0, 4, space)')"
+done
+
+# Prints the first block of this kind in README.md's section on recovery.
+recovery_block() {
+  awk -v fence="\`\`\`$1" '
+    /^## Bringing a peer back into step/ { is_in_section = 1 }
+    is_in_block && /^```/ { exit }
+    is_in_block { print }
+    is_in_section && $0 == fence { is_in_block = 1 }
+  ' "$package/README.md"
+}
+
+for lines in "$both_lines" "must only panic explicitly"; do
+  release "README.md's recovery example" "$lines" "$(recovery_block stet)"
+  if [ -e out/main ]; then out/main | diff <(recovery_block text) -; fi
+done
+
+finish
