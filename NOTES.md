@@ -40,6 +40,8 @@ None.
     same questions in the same order.
 19. With 100,000 units in room for 150,000, `remove_where` with a simple test takes under 20 ms, however
     many it removes.
+20. A game that adds the package, and says `must not panic` and `must terminate`, can use every call and
+    be released, with no extra tests or proofs of its own.
 
 ## Other rules
 - The table needn't resist a cheat who chooses keys or values, and README.md has to keep saying that

@@ -260,10 +260,8 @@ of the examples above, add it to proved.stet. A table's *setup* is its sizes, ca
   hang, panic or allocate. And `new` panics if the capacity is below 0 or above 2^31, and could run out
   of memory.
 
-A program that says `must not panic` or `must terminate` is meant to be able to use every call. But that's
-only checked inside this package, by test/cannot_panic.stet. Today, a program that adds the package can't
-be released with `must not panic` if it calls `write_part` or `load_part`, or with `must terminate` if it
-calls `load_part`. REVIEWS.md has the details.
+A game that adds the package, and says `must not panic` and `must terminate`, can use every call and be
+released, with no tests or proofs of its own. Its release proves those two lines at the game's own sizes.
 
 The proofs cover the quick ways to find a key, shift entries and skip empty slots. They rely on the
 claims of Stet's own libraries.
@@ -273,6 +271,9 @@ not with yours. For the order of `edit_each`, and for what `remove_where` asks a
 small helper that calls the closure. `remove_where`'s helper is proved to ask once and return the answer.
 
 These are only tested:
+- A game with those two lines can be released. test/careful_games.sh and test/every_call.sh add the package
+  to a new project, and release the recovery example and a game that uses every call. slow/each_call.sh
+  does that for each call alone and for other sizes, and is run by hand.
 - The one layout is the one that you get by placing the keys from strongest to weakest. After each
   of many generated steps, the tests compare the table with a plain list, which works out its bytes in
   that way. They also try every history of ten keys that tie and wrap around, at each capacity up to

@@ -267,9 +267,11 @@ spec fn Part.units_before(self, cells: [Cell], end: Int) -> [Cell] {
   if @fills(cells, end - 1) { before + [cell_at_place(cells, end - 1)] } else { before }
 }
 
+// This can't call `has`, since a `proved require` leads here. The top of slots.stet says why.
 spec fn Part.fills(self, cells: [Cell], place: Int) -> Bool {
   tag = cell_at_place(cells, place).tag
-  @has(tag) and home(cells.size, tag) <= place < home(cells.size, tag) + cells.size
+  @weakest <= tag <= @strongest
+    and home(cells.size, tag) <= place < home(cells.size, tag) + cells.size
 }
 
 spec fn cell_at_place(cells: [Cell], place: Int) -> Cell {

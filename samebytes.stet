@@ -480,7 +480,7 @@ fn Table.are_in_part(self, part: Part, bytes: [u8], count: Size) -> Bool {
   spec units = units_in<key_size, value_size>(@salt, bytes)
 
   require parts.count_size + count * (key_size + value_size) <= bytes.size
-  proved require has_right_length<key_size, value_size>(bytes), count == units.size
+  proved require has_right_length<key_size, value_size>(bytes), count == Int(bytes.load_le32(0))
   claim result == (parts.is_ranked(units) and every unit in units { part.has(unit.tag) })
 
   var last_tag = empty_tag, last_key = [u8(0); key_size]

@@ -8,6 +8,10 @@
 //
 // A call with a `proved require` is `internal`. If it were `pub`, every program that uses the
 // package would have to repeat these proofs.
+//
+// Anywhere in the package, a `proved require` may lead only to spec functions and the prelude. A
+// game's release doesn't show that other code there returns, such as `Part.has` or the hash. It
+// would then use none of the claims, and reject the guards and loops that need them.
 
 part proofs/bytes, proofs/scan
 
