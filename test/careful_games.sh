@@ -8,16 +8,19 @@ small_game() {
 import game/samebytes { Table }
 
 fn main() {
-  var units = Table<8, 16>.new(100), space = [u8(0); 4]
-  $1
+  var units = Table<8, 16>.new(100)
+$(printf '  %s\n' "$@")
 }
 END
 }
 
-release "writing a part" "must not panic" "$(small_game '_ = units.write_part(0, 4, edit space)')"
+writer=$(small_game 'var space = [u8(0); 4]' '_ = units.write_part(0, 4, edit space)')
+release "writing a part" "must not panic" "$writer"
 for line in "must not panic" "must terminate"; do
-  release "loading a part" "$line" "$(small_game 'units.load_part(0, 4, space)')"
+  release "loading a part" "$line" "$(small_game 'units.load_part(0, 4, [u8(0); 4])')"
 done
+
+release "removing from a new table" "$both_lines" "$(small_game '_ = units.remove([1; 8])')"
 
 # Prints the first block of this kind in README.md's section on recovery.
 recovery_block() {
