@@ -206,7 +206,9 @@ inline fn Table.take_out(edit self, slot: Size, tag: u32) {
   proof layout.one_cell_swapped(was, @slots.cells(), was[slot], @slots.blank())
   proof layout.key_is_gone(was, @slots.cells(), slot, @slots.blank())
   @order.remove_tag(tag)
-  @size -= 1
+
+  // This is inlined into games, and `-= 1` wouldn't compile where a table is known to be empty.
+  @size = Size.of(@size - 1) else never
 }
 
 // Asks the test about each entry, removes those that get a yes, and returns how many it removed. It
