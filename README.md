@@ -9,16 +9,16 @@ Add it to a program with `stet add DIR game/samebytes`, where DIR is this folder
 import game/samebytes { Table }
 
 fn main() {
-  // Keys have 4 bytes and values have 2.
-  var ann = Table<4, 2>.new(capacity: 1000), bo = Table<4, 2>.new(capacity: 1000)
-  (archer, knight, scout) = (u32(1).le_bytes(), u32(2).le_bytes(), u32(3).le_bytes())
+  // Keys have 8 bytes and values have 16.
+  var ann = Table<8, 16>.new(capacity: 1000), bo = Table<8, 16>.new(capacity: 1000)
+  (archer, knight, scout) = (u64(1).le_bytes(), u64(2).le_bytes(), u64(3).le_bytes())
 
-  ann.put(archer, [30, 0])
-  ann.put(knight, [90, 0])
+  ann.put(archer, [30; 16])
+  ann.put(knight, [90; 16])
 
-  bo.put(scout, [10, 0])
-  bo.put(knight, [90, 0])
-  bo.put(archer, [30, 0])
+  bo.put(scout, [10; 16])
+  bo.put(knight, [90; 16])
+  bo.put(archer, [30; 16])
   _ = bo.remove(scout)
 
   Console.print("{ann.bytes() == bo.bytes()}")  // true
@@ -59,7 +59,7 @@ fn main() {
 can't fail, but may keep notes of its own.
 
 ```stet
-var fallen = List<[u8; 4]>()
+var fallen = List<[u8; 8]>()
 dead = ann.remove_where((key, value) => {
   if value[0] == 0 { fallen.push(key) }
   value[0] == 0
@@ -84,7 +84,7 @@ If only a few units differ, view both tables as the same number of parts, from 1
 ```stet
 import game/samebytes { Full, Table }
 
-type Units = Table<4, 2>
+type Units = Table<8, 16>
 
 const part_count = 16
 
@@ -99,8 +99,8 @@ fn main() {
   // Both tables are full. Only Bo has unit 0, and only Ann has unit 1000.
   var ann = Units.new(capacity: 1000), bo = Units.new(capacity: 1000)
   for id in 0..1000 {
-    ann.put(u32(id + 1).le_bytes(), [30, 0])
-    bo.put(u32(id).le_bytes(), [30, 0])
+    ann.put(u64(id + 1).le_bytes(), [30; 16])
+    bo.put(u64(id).le_bytes(), [30; 16])
   }
 
   var hers = [u64(0); part_count], his = [u64(0); part_count]
@@ -108,7 +108,7 @@ fn main() {
   bo.part_checksums(part_count, edit his)
 
   // Any part fits in this, even one that has every unit.
-  var space = List.filled(4 + ann.capacity * (4 + 2), u8(0))
+  var space = List.filled(4 + ann.capacity * (8 + 16), u8(0))
 
   // A part that grows may not fit until the others have shrunk, so it waits for a second round.
   var waiting = List<Int>()
@@ -222,8 +222,8 @@ program, run `stet build test/game_loads.stet -o tmp/bench && tmp/bench`.
 
 ## What's proved, and what's tested
 These are proved for any capacity, seed, keys and values, but only at the sizes `<0, 3>`, `<4, 0>`,
-`<8, 16>`, `<19, 5>`, `<35, 2>` and `<100, 1000>`. To prove them at another size, such as the `<4, 2>`
-of the examples above, add it to proved.stet. A table's *setup* is its sizes, capacity and seed.
+`<8, 16>`, `<19, 5>`, `<35, 2>` and `<100, 1000>`. To prove them at another size, add it to
+proved.stet. The examples all use `<8, 16>`. A table's *setup* is its sizes, capacity and seed.
 - **Same contents, same bytes.** Two tables with the same capacity and seed have the same bytes
   exactly when they have the same entries. They then have the same checksum and order of visits too.
 - **Lookups agree with a list.** `get`, `has` and `remove` give what a search of all the entries

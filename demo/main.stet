@@ -2,20 +2,20 @@
 import samebytes { Table }
 
 // A key is a unit's id, and a value is its position and health.
-type Units = Table<4, 6>
-data Unit { x: u16, y: u16, health: u16 }
-type Event = spawn(u32, Unit) | die(u32)
+type Units = Table<8, 16>
+data Unit { x: u32, y: u32, health: u64 }
+type Event = spawn(u64, Unit) | die(u64)
 
-fn encode(unit: Unit) -> [u8; 6] {
-  var value = [u8(0); 6]
-  value.store_le16(0, unit.x)
-  value.store_le16(2, unit.y)
-  value.store_le16(4, unit.health)
+fn encode(unit: Unit) -> [u8; 16] {
+  var value = [u8(0); 16]
+  value.store_le32(0, unit.x)
+  value.store_le32(4, unit.y)
+  value.store_le64(8, unit.health)
   value
 }
 
-fn decode(value: [u8; 6]) -> Unit {
-  Unit { x: value.load_le16(0), y: value.load_le16(2), health: value.load_le16(4) }
+fn decode(value: [u8; 16]) -> Unit {
+  Unit { x: value.load_le32(0), y: value.load_le32(4), health: value.load_le64(8) }
 }
 
 fn replay(events: [Event]) -> Units {
@@ -58,5 +58,5 @@ fn main() {
   march_east(edit bo)
   compare("Bo has caught up", ann, bo)
 
-  bo.each((key, value) => Console.print("Unit {key.load_le32(0)} is {decode(value)}"))
+  bo.each((key, value) => Console.print("Unit {key.load_le64(0)} is {decode(value)}"))
 }

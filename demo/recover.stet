@@ -1,6 +1,6 @@
 import samebytes { Full, Table }
 
-type Units = Table<4, 2>
+type Units = Table<8, 16>
 
 const part_count = 16
 
@@ -15,8 +15,8 @@ fn main() {
   // Both tables are full. Only Bo has unit 0, and only Ann has unit 1000.
   var ann = Units.new(capacity: 1000), bo = Units.new(capacity: 1000)
   for id in 0..1000 {
-    ann.put(u32(id + 1).le_bytes(), [30, 0])
-    bo.put(u32(id).le_bytes(), [30, 0])
+    ann.put(u64(id + 1).le_bytes(), [30; 16])
+    bo.put(u64(id).le_bytes(), [30; 16])
   }
 
   var hers = [u64(0); part_count], his = [u64(0); part_count]
@@ -24,7 +24,7 @@ fn main() {
   bo.part_checksums(part_count, edit his)
 
   // Any part fits in this, even one that has every unit.
-  var space = List.filled(4 + ann.capacity * (4 + 2), u8(0))
+  var space = List.filled(4 + ann.capacity * (8 + 16), u8(0))
 
   // A part that grows may not fit until the others have shrunk, so it waits for a second round.
   var waiting = List<Int>()
