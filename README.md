@@ -88,7 +88,8 @@ type Units = Table<8, 16>
 
 const part_count = 16
 
-// Across a network, Bo would ask for the part, and Ann would send its bytes.
+// Across a network, Ann would send the number and the part count with the bytes, and Bo would load
+// the bytes with those two.
 fn take_part(edit bo: Units, ann: Units, number: Int, edit space: [u8]) {
   size = ann.write_part(number, part_count, edit space)
   bo.load_part(number, part_count, space[..size])
@@ -120,8 +121,10 @@ fn main() {
 
   for number in waiting { take_part(edit bo, ann, number, edit space) }
 
-  Console.print("{waiting} had to wait")        // [9] had to wait
-  Console.print("{ann.bytes() == bo.bytes()}")  // true
+  Console.print("{waiting} had to wait")  // [9] had to wait
+
+  // A part that's accepted may still be the wrong one, so they compare whole checksums at the end.
+  Console.print("{ann.checksum() == bo.checksum()}")  // true
 }
 ```
 
@@ -133,6 +136,11 @@ Bo took part 9
 [9] had to wait
 true
 ```
+
+**A part's bytes don't say which part they are.** So send both the part's number and the number of parts
+with them, and compare whole checksums after recovery. If the peers disagree on those numbers, a load may
+be accepted and lose units without warning. For example, the bytes of part 0 of 32 are also a valid part 0
+of 16, and loading them as that removes the units in its other half.
 
 Two rounds are always enough, since a part that doesn't grow is never refused as full. Take all the
 parts that differ before you play on. A part's keys are neighbors in the table, so a game that loads

@@ -4,7 +4,8 @@ type Units = Table<8, 16>
 
 const part_count = 16
 
-// Across a network, Bo would ask for the part, and Ann would send its bytes.
+// Across a network, Ann would send the number and the part count with the bytes, and Bo would load
+// the bytes with those two.
 fn take_part(edit bo: Units, ann: Units, number: Int, edit space: [u8]) {
   size = ann.write_part(number, part_count, edit space)
   bo.load_part(number, part_count, space[..size])
@@ -36,6 +37,8 @@ fn main() {
 
   for number in waiting { take_part(edit bo, ann, number, edit space) }
 
-  Console.print("{waiting} had to wait")        // [9] had to wait
-  Console.print("{ann.bytes() == bo.bytes()}")  // true
+  Console.print("{waiting} had to wait")  // [9] had to wait
+
+  // A part that's accepted may still be the wrong one, so they compare whole checksums at the end.
+  Console.print("{ann.checksum() == bo.checksum()}")  // true
 }

@@ -1,7 +1,7 @@
 import codec
 import samebytes { BadContents, Full, Table, WrongLength }
 import ../plain { Entry, PlainTable }
-import ./tables { checksums, expect_same, id, large, part_bytes, small }
+import ./tables { Large, checksums, expect_same, id, large, part_bytes, small }
 
 fn hex(digits: Str) -> List<u8> {
   codec.from_hex(digits.replace(" ", "")) else panic("not hex")
@@ -16,6 +16,24 @@ test "a peer finds the three parts that differ, and takes just those" {
   expect differing == [99, 173, 469]
   for number in differing { bo.load_part(number, 1024, part_bytes(ann, number, 1024)) }
   expect_same(bo, ann)
+}
+
+test "a part that's loaded under another number of parts may lose units, which the checksum shows" {
+  var ann = Large.new(1000)
+  for n in 0..900 { ann.put(id(n), [1; 16]) }
+  var bo = copy ann
+  expect bo.checksum() == 1_962_405_867_147_884_066
+  (of_16, of_32) = (part_bytes(ann, 0, 16), part_bytes(ann, 0, 32))
+  expect of_16.size == 1516 and of_32.size == 988
+
+  expect bo.load_part(0, 32, of_16) fails BadContents {}
+  expect_same(bo, ann)
+
+  bo.load_part(0, 16, of_32)
+  expect bo.size == 878 and bo.checksum() == 13_824_806_977_221_303_326
+
+  bo.load_part(0, 16, of_16)
+  expect bo.size == 900 and bo.checksum() == ann.checksum()
 }
 
 test "a full table refuses a part that grows, until another has shrunk" {
