@@ -65,13 +65,19 @@ dead = ann.remove_where((key, value) => {
   value[0] == 0
 })
 
-// Makes room for ten recruits, if that many units are badly hurt.
+// Makes room for ten recruits, if that many units are badly hurt. Give the recruits fresh ids.
 retired = ann.remove_where((_, value) => value[0] < 20, limit: 10)
 ```
 
 No unit is asked about twice. With a limit, the call asks no more once it has removed that many, so a
 limit of 0 or less asks nothing. Otherwise it asks about every unit. Who goes under a limit is decided
 by [the order of questions](#the-order-of-questions), which all peers share.
+
+**The same keys give the same questions.** If you make room and give the recruits the ids that were just
+freed, the table has the same keys as before. So the next call asks in the same order, and a test that
+always says yes removes those recruits, round after round, while the older units stay. Give each recruit
+a fresh id, as from a counter that only goes up, and the questions are shuffled anew. If you have to reuse
+ids, put a count of how often each has been used in the key too.
 
 ## Bringing a peer back into step
 For a saved game, a rollback or a player who rejoins, `load` takes a whole table's bytes. It accepts

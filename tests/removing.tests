@@ -104,3 +104,43 @@ test "the order of questions is also the published one when it takes more than 6
   for n in 0..10 { units.put(id(n), [0; 16]) }
   expect clear_dead(edit units) == (10, [4, 2, 1, 7, 6, 3, 8, 5, 9, 0])
 }
+
+// A full table makes room for three recruits, a hundred times. Returns the ids that each round was
+// asked about. The first units' values are all 1s, and the recruits' are all 2s.
+fn keep_recruiting(edit units: Large, reuses_ids: Bool) -> List<List<Int>> {
+  for n in 0..1000 { units.put(id(n), [1; 16]) }
+  var rounds = List<List<Int>>()
+  for round in 0..100 {
+    var asked = List<Int>()
+    _ = units.remove_where((key, _) => {
+      asked.push(Int(key.load_le64(0)))
+      true
+    }, limit: 3)
+
+    for index, freed in asked {
+      units.put(id(if reuses_ids { freed } else { 1000 + 3 * round + index }), [2; 16])
+    }
+
+    rounds.push(asked)
+  }
+
+  rounds
+}
+
+fn veteran_count(units: Large) -> Int {
+  var count = 0
+  units.each((_, value) => count += Int(value == [1; 16]))
+  count
+}
+
+test "recruits that reuse the freed ids are asked about first in every round" {
+  var units = Large.new(1000)
+  expect keep_recruiting(edit units, reuses_ids: true) == List.filled(100, [729, 923, 42].list())
+  expect veteran_count(units) == 997 and units.checksum() == 14_475_420_605_010_114_052
+}
+
+test "recruits with fresh ids change the questions, so the older units go too" {
+  var units = Large.new(1000)
+  _ = keep_recruiting(edit units, reuses_ids: false)
+  expect veteran_count(units) == 747 and units.checksum() == 7_840_985_628_175_749_499
+}
