@@ -12,8 +12,9 @@ None.
 4. An insertion is refused only when the key is new and the table is full, and then nothing changes.
 5. Once a table is set up, using it never allocates.
 6. Ten million operations on a hundred thousand units take seconds at most, also when the game picks
-   the units by the order of visits, or lets a limit on `remove_where` pick them. But picking only the
-   last few units visited may cost a whole pass each round, and there's to be no call that avoids it.
+   the units by the order of visits, or lets a limit on `remove_where` pick them. Each question that a
+   removal asks counts as one of the ten million operations. Picking only the last few units visited
+   may cost a whole pass each round, and there's to be no call that avoids it.
 7. The bytes and the checksum never change between versions, and nor do a part's keys, bytes and
    checksum. Nor, from now on, does the order of visits that README.md gives. The owner let it change
    just once, since rule 6 outranked the old one. The order of `remove_where`'s questions, which
@@ -44,6 +45,8 @@ None.
     be released, with no extra tests or proofs of its own.
 
 ## Other rules
+- The times in rules 6, 15 and 19 are for a native build, with 8-byte keys and 16-byte values. Larger
+  units and other builds take longer.
 - The table needn't resist a cheat who chooses keys or values, and README.md has to keep saying that
   it doesn't. Rules 6 and 15 don't cover a cheat's keys, or a game that loads parts unevenly, or works
   out its keys' parts in order to choose them.

@@ -213,8 +213,15 @@ not on the history, the values, the limit or the answers. It never changes betwe
   Turn t asks about the units of part `row * wide + column`, from weakest to strongest.
 
 ## Speed
-These times are for a hundred thousand units with 8-byte keys and 16-byte values, on one core of a
-busy shared Xeon server. With room for 150,000, the table takes 5.6 MB.
+With 100,000 units in room for 150,000, a whole load, the checksums of 1,024 parts and a `remove_where`
+with a simple test each take under 20 ms, and ten million operations take seconds.
+- The times are for a native build, with 8-byte keys and 16-byte values. Larger units and other builds,
+  such as JavaScript, take longer.
+- Each question that a removal asks counts as one of the ten million operations. So a `remove_where`
+  with a limit of 1, which has to pass 50,000 units that get a no, counts as that many.
+
+These were measured with a hundred thousand units, on one core of a busy shared Xeon server. With room
+for 150,000, the table takes 5.6 MB.
 
 | Load | Time | Program |
 |-|-|-|
@@ -224,6 +231,7 @@ busy shared Xeon server. With room for 150,000, the table takes 5.6 MB.
 | Ten million operations that keep replacing the first 1 to 30,000 units visited, or the last 10,000 | 0.6 to 1.3 s | test/picked_by_visits.stet |
 | One `remove_where` that removes none, 1%, half or all of the units | 3 to 7 ms | test/removal_times.stet |
 | Ten million operations that keep making room with a limit of 1 to 30,000, even in a full table | 0.3 to 2.7 s | test/removal_times.stet |
+| Ten million operations that are nearly all questions, with a limit of 1 and just one unit that may go | 0.3 s | test/removal_times.stet |
 | Loading a whole table | 3 to 4 ms | test/recovery_times.stet |
 | The checksums of 1,024 parts | 2 to 3 ms | test/recovery_times.stet |
 | Writing each of 65,536 parts, and loading it into a full table | 13 to 16 ms | test/recovery_times.stet |

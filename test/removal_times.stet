@@ -54,6 +54,27 @@ fn keep_making_room(edit units: Units, batch: Int) {
   Console.print("making room for {batch}, capacity {units.capacity}: {Clock.monotonic() - began}")
 }
 
+// Only the newest unit gets a yes, so each round asks about half of the others first. Each question
+// counts as an operation.
+fn keep_finding_one(edit units: Units) {
+  began = Clock.monotonic()
+  var done = 0, newest = u64(unit_count - 1)
+  while done < operations {
+    removed = units.remove_where((key, _) => {
+      done += 1
+      key.load_le64(0) == newest
+    }, limit: 1)
+
+    if removed != 1 { fail Problem.wrong_count }
+    newest += 1
+    units.put(newest.le_bytes(), [1; 16])
+    done += 1
+    if Clock.monotonic() - began >= 10s { fail Problem.too_slow }
+  }
+
+  Console.print("finding the one unit that may go: {Clock.monotonic() - began}")
+}
+
 fn main() {
   ids = List.filled_by(unit_count, id => id)
   Console.print("a new table")
@@ -64,4 +85,7 @@ fn main() {
     keep_making_room(edit roomy, batch)
     time_calls(roomy)
   }
+
+  var units = table_of(ids, capacity: 150_000)
+  keep_finding_one(edit units)
 }
